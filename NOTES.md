@@ -13,3 +13,4 @@
 5. A combination whose working cycle is over my limit is refused before it's built, and one that's within my limit is never refused.
 
 ## Other rules
+- A sequence needs at least one item in its cycle. Its lead-in may be empty.

@@ -1,0 +1,58 @@
+// A slow, plain model for the tests. It treats a sequence as a long list of its first items, and
+// shares no code with the package.
+import endless { Sequence }
+
+// There are few items, so that a generated description can often be shortened.
+pub type Item = Int where 0 <= it <= 2
+
+pub data Description<T> { lead_in: List<T>, cycle: List<T> }
+  where lead_in.size <= 5 and 1 <= cycle.size <= 6
+
+// Enough items to show many turns of any cycle that the tests make from two Descriptions.
+pub const horizon = 400
+
+pub fn Description.written_out<T: Copy>(self, count: Int = horizon) -> List<T> {
+  var items = copy @lead_in
+  while items.size < count { items.extend(@cycle) }
+  items.truncate(count)
+  items
+}
+
+pub fn Description.sequence<T: Equal + Copy + Owned>(self) -> Sequence<T> {
+  Sequence.new(@lead_in, @cycle)
+}
+
+// Finds the shortest lead-in and cycle by trying each size in turn. The cycle has to have begun by
+// the middle of the list, and to come round at least twice after that.
+pub fn shortest<T: Equal + Copy>(items: [T]) -> (List<T>, List<T>) {
+  var period = 1, start = 0
+  while not repeats(items[items.size / 2..], period) { period += 1 }
+  while not repeats(items[start..], period) { start += 1 }
+  (copy items[..start], copy items[start..start + period])
+}
+
+fn repeats<T: Equal>(items: [T], period: Int) -> Bool {
+  items[period..] == items[..items.size - period]
+}
+
+pub fn described<T: Equal + Copy + Owned>(sequence: Sequence<T>) -> (List<T>, List<T>) {
+  (sequence.lead_in, sequence.cycle)
+}
+
+// Returns every description of flags that has up to this many items in each part.
+pub fn small_descriptions(max_lead_in: Int, max_cycle: Int) -> List<Description<Bool>> {
+  flag_lists(0, max_lead_in).flat_map(lead_in => {
+    flag_lists(1, max_cycle).map(cycle => Description { lead_in, cycle })
+  })
+}
+
+fn flag_lists(min_size: Int, max_size: Int) -> List<List<Bool>> {
+  var lists = List<List<Bool>>()
+  for size in min_size..=max_size {
+    for bits in 0..(1 << size) {
+      lists.push(List.filled_by(size, bit => (bits >> bit) % 2 == 1))
+    }
+  }
+
+  lists
+}
