@@ -8,6 +8,9 @@ import ./cycles
 // A place in a sequence. The first item is at 0.
 pub type Position = Int where it >= 0
 
+pub type Count = Int where it >= 0
+pub type Step = Int where it >= 1
+
 // The items of lead_in, and then those of cycle again and again. Both are always as short as they
 // can be, so two sequences are == exactly when they have the same item at every position.
 pub type Sequence<T: Equal + Copy + Owned> {
@@ -44,6 +47,36 @@ pub fn Sequence.items(self, from: Position, to: Position) -> List<T> {
   require from <= to
 
   List.filled_by(to - from, index => @at(from + index))
+}
+
+// Returns the sequence without its first count items. A large count costs no more than a small one.
+pub fn Sequence.drop(self, count: Count) -> Sequence<T> {
+  if count < @lead_in.size { return reduced(copy @lead_in[count..], @cycle) }
+
+  var cycle = copy @cycle
+  cycle.rotate_left((count - @lead_in.size) % @cycle.size)
+  reduced([], cycle)
+}
+
+// Returns the items at positions 0, step, 2 * step and so on. To start elsewhere, drop some first.
+pub fn Sequence.sample(self, step: Step) -> Sequence<T> {
+  lead_in = List.filled_by(@lead_in.size.ceil_div(step), index => @lead_in[index * step])
+
+  // The positions themselves could overflow, so this follows only their places in the cycle.
+  stride = step % @cycle.size
+  var place = (lead_in.size * step - @lead_in.size) % @cycle.size
+  var cycle = List<T>()
+  for _ in 0..@cycle.size / @cycle.size.gcd(step) {
+    cycle.push(@cycle[place])
+    place = (place + stride) % @cycle.size
+  }
+
+  reduced(lead_in, cycle)
+}
+
+// Returns the sequence of what convert makes of each item.
+pub fn Sequence.map<T, U: Equal + Copy + Owned>(self, convert: pure fn(T) -> U) -> Sequence<U> {
+  reduced(@lead_in.map(convert), @cycle.map(convert))
 }
 
 // Returns the shortest description of the sequence that opens with lead_in and then repeats cycle.
