@@ -27,6 +27,15 @@ EmptyCycle is Shown {
   fn text(self) -> Text { "a cycle needs at least one item" }
 }
 
+// A delay or an override was refused before it was built. The size may be too large for an Int.
+pub data LeadInTooLong { needed: i128, limit: Count }
+
+LeadInTooLong is Shown {
+  fn text(self) -> Text {
+    "the lead-in would need {@needed} items, but max_lead_in is {@limit}"
+  }
+}
+
 // Returns the sequence that opens with lead_in and then repeats cycle, in its shortest description.
 pub fn Sequence.new(take lead_in: List<T>, take cycle: List<T>) -> Sequence<T> fails EmptyCycle {
   if cycle.is_empty() { fail EmptyCycle {} }
@@ -77,6 +86,52 @@ pub fn Sequence.sample(self, step: Step) -> Sequence<T> {
 // Returns the sequence of what convert makes of each item.
 pub fn Sequence.map<T, U: Equal + Copy + Owned>(self, convert: pure fn(T) -> U) -> Sequence<U> {
   reduced(@lead_in.map(convert), @cycle.map(convert))
+}
+
+// Returns the sequence that has count fillers, and then all of this one's items.
+//
+// It fails if the fillers would take the lead-in past max_lead_in items.
+pub fn Sequence.delay(self, count: Count, filler: T, max_lead_in: Count) -> Sequence<T>
+    fails LeadInTooLong {
+  if count == 0 or self == Sequence.constant(filler) { return self }
+  check_lead_in(i128(count) + @lead_in.size, max_lead_in)
+
+  var lead_in = List.filled(count, filler)
+  lead_in.extend(@lead_in)
+  reduced(lead_in, @cycle)
+}
+
+// Returns the sequence with another item at one position. Later turns of the cycle don't change.
+//
+// It fails if the lead-in would have to grow past max_lead_in items to reach that position.
+pub fn Sequence.override(self, position: Position, item: T, max_lead_in: Count) -> Sequence<T>
+    fails LeadInTooLong {
+  var changes = Map<Position, T>()
+  changes[position] = item
+  @override_all(changes, max_lead_in)
+}
+
+// Overrides several positions, and builds the result only once.
+pub fn Sequence.override_all(self, changes: Map<Position, T>, max_lead_in: Count) -> Sequence<T>
+    fails LeadInTooLong {
+  // An item that's already in place needs no lead-in, however far along it is.
+  var last = @lead_in.size - 1
+  for position, item in changes {
+    if position > last and item != @at(position) { last = position }
+  }
+
+  if last >= @lead_in.size { check_lead_in(i128(last) + 1, max_lead_in) }
+
+  var lead_in = @items(0, last + 1)
+  for position, item in changes {
+    if position <= last { lead_in[position] = item }
+  }
+
+  reduced(lead_in, @drop(last + 1).cycle)
+}
+
+fn check_lead_in(needed: i128, limit: Count) fails LeadInTooLong {
+  if needed > limit { fail LeadInTooLong { needed, limit } }
 }
 
 // Returns the shortest description of the sequence that opens with lead_in and then repeats cycle.
