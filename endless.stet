@@ -3,6 +3,8 @@
 
 pub module
 
+part combining
+
 import ./cycles
 
 // A place in a sequence. The first item is at 0.

@@ -1,0 +1,49 @@
+// Operations that go through two sequences side by side. Once both lead-ins are over, the pair
+// repeats with a working cycle whose size is the least common multiple of their cycles' sizes.
+
+part of endless
+
+// A combination was refused before it was built. The size may be too large for an Int.
+pub data CycleTooLong { needed: i128, limit: Count }
+
+CycleTooLong is Shown {
+  fn text(self) -> Text {
+    "the working cycle would need {@needed} items, but max_cycle is {@limit}"
+  }
+}
+
+// Returns the sequence of pairs that have an item from each, at the same position.
+//
+// It fails if the working cycle would have more than max_cycle items.
+pub fn Sequence.zip<T, U: Equal + Copy + Owned>(
+  self,
+  other: Sequence<U>,
+  max_cycle: Count,
+) -> Sequence<(T, U)> fails CycleTooLong {
+  @zip_with(other, max_cycle, (mine, theirs) => (mine, theirs))
+}
+
+// Returns the sequence of what combine makes of the two items at each position.
+//
+// It fails if the working cycle would have more than max_cycle items, however short the result's
+// own cycle would have been. In that case combine is never called.
+pub fn Sequence.zip_with<T, U: Equal + Copy + Owned, V: Equal + Copy + Owned>(
+  self,
+  other: Sequence<U>,
+  max_cycle: Count,
+  combine: pure fn(T, U) -> V,
+) -> Sequence<V> fails CycleTooLong {
+  period = working_cycle_size(@cycle.size, other.cycle.size, max_cycle)
+  start = max(@lead_in.size, other.lead_in.size)
+  lead_in = List.filled_by(start, position => combine(@at(position), other.at(position)))
+  cycle = List.filled_by(period, index => combine(@at(start + index), other.at(start + index)))
+  reduced(lead_in, cycle)
+}
+
+fn working_cycle_size(first: Size, second: Size, limit: Count) -> Count fails CycleTooLong {
+  require first > 0, second > 0
+
+  needed = i128(first / first.gcd(second)) * second
+  if needed > limit { fail CycleTooLong { needed, limit } }
+  Int(needed)
+}
