@@ -17,3 +17,4 @@
 - A delay is measured against `max_lead_in` before it's reduced: its fillers and the old lead-in both count.
 - A delay or an override that adds nothing to the lead-in is never refused, whatever the limit. That covers an override inside the lead-in, an override by the item that's already there, a delay of 0, and a delay of a constant by its own item.
 - A combination's working cycle is the least common multiple of the two sequences' shortest cycles. It may equal the limit. If it's over, the call is refused even where the result would have reduced to less.
+- In a selection, the working cycle counts every position, and not only the flagged ones. A finite selection is never refused.

@@ -12,6 +12,9 @@ CycleTooLong is Shown {
   }
 }
 
+// What some flags select. If they're all false after their lead-in, the items run out.
+pub type Selection<T: Equal + Copy + Owned> = endless(Sequence<T>) | finite(List<T>)
+
 // Returns the sequence of pairs that have an item from each, at the same position.
 //
 // It fails if the working cycle would have more than max_cycle items.
@@ -38,6 +41,29 @@ pub fn Sequence.zip_with<T, U: Equal + Copy + Owned, V: Equal + Copy + Owned>(
   lead_in = List.filled_by(start, position => combine(@at(position), other.at(position)))
   cycle = List.filled_by(period, index => combine(@at(start + index), other.at(start + index)))
   reduced(lead_in, cycle)
+}
+
+// Returns the items at the positions where flags is true, in order.
+//
+// It fails if the working cycle would have more than max_cycle positions, counting those that are
+// left out. A finite selection has no cycle, so it's never refused.
+pub fn Sequence.select(self, flags: Sequence<Bool>, max_cycle: Count) -> Selection<T>
+    fails CycleTooLong {
+  if not flags.cycle.has(true) { return :finite(@flagged(flags, 0, flags.lead_in.size)) }
+
+  period = working_cycle_size(@cycle.size, flags.cycle.size, max_cycle)
+  start = max(@lead_in.size, flags.lead_in.size)
+  :endless(reduced(@flagged(flags, 0, start), @flagged(flags, start, start + period)))
+}
+
+// Returns the items in from..to at the positions where flags is true.
+fn Sequence.flagged(self, flags: Sequence<Bool>, from: Position, to: Position) -> List<T> {
+  var items = List<T>()
+  for position in from..to {
+    if flags.at(position) { items.push(@at(position)) }
+  }
+
+  items
 }
 
 fn working_cycle_size(first: Size, second: Size, limit: Count) -> Count fails CycleTooLong {
