@@ -3,7 +3,7 @@
 
 pub module
 
-part combining
+part combining, matching
 
 import ./cycles
 
