@@ -66,6 +66,20 @@ fn Sequence.flagged(self, flags: Sequence<Bool>, from: Position, to: Position) -
   items
 }
 
+// Returns the first position where the two sequences have different items, or never if they're
+// equal.
+//
+// It needs no working cycle. Two cycles that agree for as long as their sizes added together will
+// agree forever (the theorem of Fine and Wilf).
+pub fn Sequence.first_difference(self, other: Sequence<T>) -> Search {
+  end = max(@lead_in.size, other.lead_in.size) + @cycle.size + other.cycle.size
+  for position in 0..end {
+    if @at(position) != other.at(position) { return :at(position) }
+  }
+
+  :never
+}
+
 fn working_cycle_size(first: Size, second: Size, limit: Count) -> Count fails CycleTooLong {
   require first > 0, second > 0
 
