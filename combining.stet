@@ -30,12 +30,12 @@ pub fn Sequence.zip<T, U: Equal + Copy + Owned>(
 //
 // It fails if the working cycle would have more than max_cycle items, however short the result's
 // own cycle would have been. In that case combine is never called.
-pub fn Sequence.zip_with<T, U: Equal + Copy + Owned, V: Equal + Copy + Owned>(
+pub fn Sequence.zip_with<T, U: Equal + Copy + Owned, V: Equal + Copy + Owned, E>(
   self,
   other: Sequence<U>,
   max_cycle: Count,
-  combine: pure fn(T, U) -> V,
-) -> Sequence<V> fails CycleTooLong {
+  combine: pure fn(T, U) -> V fails E,
+) -> Sequence<V> fails CycleTooLong | E {
   period = working_cycle_size(@cycle.size, other.cycle.size, max_cycle)
   start = max(@lead_in.size, other.lead_in.size)
   lead_in = List.filled_by(start, position => combine(@at(position), other.at(position)))

@@ -86,7 +86,10 @@ pub fn Sequence.sample(self, step: Step) -> Sequence<T> {
 }
 
 // Returns the sequence of what convert makes of each item.
-pub fn Sequence.map<T, U: Equal + Copy + Owned>(self, convert: pure fn(T) -> U) -> Sequence<U> {
+pub fn Sequence.map<T, U: Equal + Copy + Owned, E>(
+  self,
+  convert: pure fn(T) -> U fails E,
+) -> Sequence<U> fails E {
   reduced(@lead_in.map(convert), @cycle.map(convert))
 }
 

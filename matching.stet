@@ -25,7 +25,7 @@ TooFar is Shown {
 }
 
 // Finds the items for which is_match is true, in one pass over the lead-in and the cycle.
-pub fn Sequence.matches(self, is_match: pure fn(T) -> Bool) -> Matches {
+pub fn Sequence.matches<T, E>(self, is_match: pure fn(T) -> Bool fails E) -> Matches fails E {
   var positions = List<Size>()
   for position in 0..@lead_in.size + @cycle.size {
     if is_match(@at(position)) { positions.push(position) }
