@@ -1,15 +1,34 @@
 // Finds the shortest run of items that a cycle is made of.
 
+part proofs/cycles
+
+import ./proofs/arithmetic
+
 // Returns the size of the shortest run that gives this cycle when it's repeated.
 //
 // That size divides the cycle's, so it's what is left once some prime factors are divided out. Each
 // prime factor is tried once, which takes one pass over the items at most.
 pub fn shortest_size<T: Equal>(cycle: [T]) -> Size {
   require cycle.size > 0
+  claim result == least_period(cycle)
+
+  spec least = least_period(cycle)
+  proof periods_are_multiples(cycle, cycle.size)
+  proof arithmetic.product_divides(cycle.size / least, least)
 
   var size = cycle.size, untried = cycle.size
   while untried > 1 {
+    invariant size <= cycle.size and is_reducible(size, untried, least)
+    decreases untried
+
     prime = smallest_factor(untried)
+    proof {
+      prime_is_tried(size, untried, least, prime)
+      periods_are_multiples(cycle, size)
+      periods_are_multiples(cycle, size / prime)
+      overlap_decides(cycle, size, size / prime)
+    }
+
     untried /= prime
     shorter = size / prime
     if cycle[shorter..size] == cycle[..size - shorter] { size = shorter }
@@ -21,12 +40,47 @@ pub fn shortest_size<T: Equal>(cycle: [T]) -> Size {
 // Returns the smallest factor that's above 1, which is always a prime.
 fn smallest_factor(number: Size) -> Size {
   require number > 1
+  claim arithmetic.is_prime(result) and number % result == 0
 
   var factor: Size = 2
   while factor <= number / factor {
-    if number % factor == 0 { return factor }
+    invariant factor > 1 and every smaller in 2..factor { number % smaller != 0 }
+    decreases number - factor
+
+    if number % factor == 0 {
+      proof smallest_is_prime(number, factor)
+      return factor
+    }
+
     factor += 1
   }
 
+  proof no_factor_is_left(number, factor)
   number
+}
+
+// Whether moving this many places round the cycle always arrives at the same item.
+pub spec fn has_period<T: Exact>(cycle: [T], period: Int) -> Bool {
+  require period >= 0
+
+  every index in 0..cycle.size {
+    identical(cycle[(index + period) % cycle.size], cycle[index])
+  }
+}
+
+// The smallest period above 0.
+pub spec fn least_period<T: Exact>(cycle: [T]) -> Int {
+  opaque
+
+  require cycle.size > 0
+  claim 1 <= result <= cycle.size and has_period(cycle, result) and has_period(cycle, cycle.size)
+  claim every period in 1..result { not has_period(cycle, period) }
+
+  for period in 1..cycle.size {
+    invariant every shorter in 1..period { not has_period(cycle, shorter) }
+
+    if has_period(cycle, period) { return period }
+  }
+
+  cycle.size
 }
