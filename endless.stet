@@ -4,8 +4,10 @@
 pub module
 
 part combining, matching
+part proofs/reducing
 
 import ./cycles
+import ./proofs/arithmetic
 
 // A place in a sequence. The first item is at 0.
 pub type Position = Int where it >= 0
@@ -19,6 +21,9 @@ pub type Sequence<T: Equal + Copy + Owned> {
   pub readonly lead_in: List<T>,
   pub readonly cycle: List<T>,
 } where cycle.size > 0
+  claim cycles.least_period(@cycle) == @cycle.size
+  // If these were the same, the cycle could start one position sooner.
+  claim @lead_in.size == 0 or not identical(@lead_in[@lead_in.size - 1], @cycle[@cycle.size - 1])
 
 Sequence is Equal
 
@@ -40,15 +45,24 @@ LeadInTooLong is Shown {
 
 // Returns the sequence that opens with lead_in and then repeats cycle, in its shortest description.
 pub fn Sequence.new(take lead_in: List<T>, take cycle: List<T>) -> Sequence<T> fails EmptyCycle {
+  claim fails == ((old cycle).size == 0)
+  claim if succeeds { result.is_described_by(old lead_in, old cycle) }
+
   if cycle.is_empty() { fail EmptyCycle {} }
   reduced(lead_in, cycle)
 }
 
 // Returns the sequence that has the same item at every position.
-pub fn Sequence.constant(take item: T) -> Sequence<T> { Sequence { lead_in: [], cycle: [item] } }
+pub fn Sequence.constant(take item: T) -> Sequence<T> {
+  claim every position: Position { identical(result.item(position), old item) }
+
+  Sequence { lead_in: [], cycle: [item] }
+}
 
 // Returns the item at a position, in constant time.
 pub fn Sequence.at(self, position: Position) -> read T {
+  claim identical(result, @item(position))
+
   if position < @lead_in.size { return @lead_in[position] }
   @cycle[(position - @lead_in.size) % @cycle.size]
 }
@@ -56,6 +70,8 @@ pub fn Sequence.at(self, position: Position) -> read T {
 // Returns the items at the positions in from..to.
 pub fn Sequence.items(self, from: Position, to: Position) -> List<T> {
   require from <= to
+  claim result.size == to - from
+  claim every index, item in result { identical(item, @item(from + index)) }
 
   List.filled_by(to - from, index => @at(from + index))
 }
@@ -142,6 +158,7 @@ fn check_lead_in(needed: i128, limit: Count) fails LeadInTooLong {
 // Returns the shortest description of the sequence that opens with lead_in and then repeats cycle.
 fn reduced<T: Equal + Copy + Owned>(take lead_in: List<T>, take cycle: List<T>) -> Sequence<T> {
   require cycle.size > 0
+  claim result.is_described_by(old lead_in, old cycle)
 
   cycle.truncate(cycles.shortest_size(cycle))
 
@@ -149,10 +166,24 @@ fn reduced<T: Equal + Copy + Owned>(take lead_in: List<T>, take cycle: List<T>) 
   // sooner, from the item that the lead-in had there.
   var kept = lead_in.size, start: Size = 0
   while kept > 0 {
+    invariant follows_cycle(lead_in, cycle, kept, start)
+
     previous = if start == 0 { cycle.size - 1 } else { start - 1 }
     if lead_in[kept - 1] != cycle[previous] { break }
+    proof follows_one_more(lead_in, cycle, kept, start, previous)
     kept -= 1
     start = previous
+  }
+
+  proof run_is_shortest(old cycle, cycle.size, start)
+  prove every position: Position {
+    identical(
+      item_of(lead_in[..kept], rotated(cycle, start), position),
+      item_of(lead_in, old cycle, position),
+    )
+  } by {
+    run_has_same_item(lead_in, old cycle, cycle.size, position)
+    sooner_has_same_item(lead_in, cycle, kept, start, position)
   }
 
   lead_in.truncate(kept)
@@ -162,4 +193,27 @@ fn reduced<T: Equal + Copy + Owned>(take lead_in: List<T>, take cycle: List<T>) 
   lead_in.shrink_to_fit()
   cycle.shrink_to_fit()
   Sequence { lead_in, cycle }
+}
+
+// The claims are written in terms of these definitions, which are never compiled.
+
+// The item at a position, where lead_in is followed by cycle again and again.
+pub spec fn item_of<T: Exact>(lead_in: [T], cycle: [T], position: Int) -> T {
+  require cycle.size > 0, position >= 0
+
+  if position < lead_in.size { return lead_in[position] }
+  cycle[(position - lead_in.size) % cycle.size]
+}
+
+pub spec fn Sequence.item(self, position: Int) -> T {
+  require position >= 0
+
+  item_of(@lead_in, @cycle, position)
+}
+
+// Whether this lead-in and cycle, which needn't be the shortest, give the sequence's items.
+pub spec fn Sequence.is_described_by(self, lead_in: [T], cycle: [T]) -> Bool {
+  cycle.size > 0 and every position: Position {
+    identical(@item(position), item_of(lead_in, cycle, position))
+  }
 }

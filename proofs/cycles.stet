@@ -3,7 +3,7 @@
 part of cycles
 
 // A period holds on every turn of the cycle, and so do its multiples.
-proof fn period_multiplies<T: Exact>(cycle: [T], period: Int, times: Int, index: Int) {
+pub proof fn period_multiplies<T: Exact>(cycle: [T], period: Int, times: Int, index: Int) {
   require cycle.size > 0, period >= 0, times >= 0, index >= 0, has_period(cycle, period)
   decreases times
   claim identical(cycle[(index + times * period) % cycle.size], cycle[index % cycle.size])

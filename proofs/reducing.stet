@@ -1,0 +1,116 @@
+// Why reducing a description changes none of its items, and leaves nothing more to reduce.
+
+part of endless
+
+// The cycle as it's read from another starting place.
+spec fn rotated<T: Exact>(cycle: [T], start: Int) -> [T] {
+  require 0 <= start <= cycle.size
+
+  cycle[start..] + cycle[..start]
+}
+
+proof fn rotated_item<T: Exact>(cycle: [T], start: Int, index: Int) {
+  require 0 <= start < cycle.size, index >= 0
+  claim identical(rotated(cycle, start)[index % cycle.size], cycle[(start + index) % cycle.size])
+
+  arithmetic.add_remainder(start, index, cycle.size)
+  spec sum = start + index % cycle.size
+  if sum >= cycle.size {
+    division_is_unique(sum, cycle.size, 1, sum - cycle.size)
+  } else {
+    division_is_unique(sum, cycle.size, 0, sum)
+  }
+}
+
+// Where the cycle's items are in a rotated run of it.
+proof fn run_item<T: Exact>(cycle: [T], size: Int, start: Int, index: Int) {
+  require 0 <= start < size <= cycle.size, cycles.has_period(cycle, size), index >= 0
+  claim identical(
+    cycle[index % cycle.size],
+    rotated(cycle[..size], start)[(index + size - start) % size],
+  )
+
+  cycles.run_repeats(cycle, size, index)
+  rotated_item(cycle[..size], start, index + size - start)
+  arithmetic.add_multiple(index, 1, size)
+}
+
+// A period of the rotated run would be one of the whole cycle, which has none that's shorter.
+proof fn run_is_shortest<T: Exact>(cycle: [T], size: Int, start: Int) {
+  require cycle.size > 0, size == cycles.least_period(cycle), 0 <= start < size
+
+  spec run = rotated(cycle[..size], start)
+  claim cycles.least_period(run) == size
+
+  spec period = cycles.least_period(run)
+  prove every index in 0..cycle.size {
+    identical(cycle[(index + period) % cycle.size], cycle[index])
+  } by {
+    spec place = index + size - start
+    run_item(cycle, size, start, index)
+    run_item(cycle, size, start, index + period)
+    cycles.period_multiplies(run, period, 1, place)
+    prove index % cycle.size == index
+  }
+
+  prove cycles.has_period(cycle, period)
+}
+
+proof fn run_has_same_item<T: Exact>(lead_in: [T], cycle: [T], size: Int, position: Int) {
+  require cycle.size > 0, size == cycles.least_period(cycle), position >= 0
+  claim identical(item_of(lead_in, cycle[..size], position), item_of(lead_in, cycle, position))
+
+  if position >= lead_in.size { cycles.run_repeats(cycle, size, position - lead_in.size) }
+}
+
+// From kept on, the lead-in reads as the cycle does from start, and ends where the cycle ends.
+spec fn follows_cycle<T: Exact>(lead_in: [T], cycle: [T], kept: Int, start: Int) -> Bool {
+  0 <= kept <= lead_in.size
+    and 0 <= start < cycle.size
+    and (start + lead_in.size - kept) % cycle.size == 0
+    and every position in kept..lead_in.size {
+      identical(lead_in[position], cycle[(start + position - kept) % cycle.size])
+    }
+}
+
+proof fn follows_one_more<T: Exact>(
+  lead_in: [T],
+  cycle: [T],
+  kept: Int,
+  start: Int,
+  previous: Int,
+) {
+  require follows_cycle(lead_in, cycle, kept, start), kept > 0
+  require previous == if start == 0 { cycle.size - 1 } else { start - 1 }
+  require identical(lead_in[kept - 1], cycle[previous])
+  claim follows_cycle(lead_in, cycle, kept - 1, previous)
+
+  prove every position in kept..lead_in.size + 1 {
+    (previous + position - (kept - 1)) % cycle.size == (start + position - kept) % cycle.size
+  } by {
+    arithmetic.add_multiple(start + position - kept, 1, cycle.size)
+  }
+
+  prove previous % cycle.size == previous
+
+  arithmetic.add_multiple(start + lead_in.size - kept, 1, cycle.size)
+}
+
+proof fn sooner_has_same_item<T: Exact>(
+  lead_in: [T],
+  cycle: [T],
+  kept: Int,
+  start: Int,
+  position: Int,
+) {
+  require follows_cycle(lead_in, cycle, kept, start), position >= 0
+  claim identical(
+    item_of(lead_in[..kept], rotated(cycle, start), position),
+    item_of(lead_in, cycle, position),
+  )
+
+  if position >= kept { rotated_item(cycle, start, position - kept) }
+  if position >= lead_in.size {
+    arithmetic.add_remainder(position - lead_in.size, start + lead_in.size - kept, cycle.size)
+  }
+}
