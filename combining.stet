@@ -72,9 +72,22 @@ fn Sequence.flagged(self, flags: Sequence<Bool>, from: Position, to: Position) -
 // It needs no working cycle. Two cycles that agree for as long as their sizes added together will
 // agree forever (the theorem of Fine and Wilf).
 pub fn Sequence.first_difference(self, other: Sequence<T>) -> Search {
+  claim terminates
+  claim match result {
+    :at(found) => @item(found) != other.item(found)
+      and every position in 0..found { @item(position) == other.item(position) }
+    :never => every position: Position { @item(position) == other.item(position) }
+  }
+
   end = max(@lead_in.size, other.lead_in.size) + @cycle.size + other.cycle.size
   for position in 0..end {
+    invariant every early in 0..position { @item(early) == other.item(early) }
+
     if @at(position) != other.at(position) { return :at(position) }
+  }
+
+  prove every position: Position { @item(position) == other.item(position) } by {
+    agree_forever(@lead_in, @cycle, other.lead_in, other.cycle, position)
   }
 
   :never

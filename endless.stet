@@ -4,7 +4,7 @@
 pub module
 
 part combining, matching
-part proofs/reducing
+part proofs/reducing, proofs/comparing
 
 import ./cycles
 import ./proofs/arithmetic

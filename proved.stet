@@ -1,0 +1,24 @@
+// This file is only here for its proofs. Generic code is proved for the types and closures that
+// it's given, so these functions give it some.
+import ./endless { Position, Search, Sequence }
+
+pub proof fn equal_means_same_items(a: Sequence<Int>, b: Sequence<Int>) {
+  claim (a == b) == every position: Position { a.item(position) == b.item(position) }
+
+  if every position: Position { a.item(position) == b.item(position) } { endless.is_unique(a, b) }
+}
+
+// Wherever a sequence came from, no other way of writing its items is shorter in either part.
+pub fn is_no_longer(sequence: Sequence<Int>, lead_in: List<Int>, cycle: List<Int>) -> Bool {
+  claim if sequence.is_described_by(lead_in, cycle) { result } by {
+    endless.is_shortest(sequence, lead_in, cycle)
+  }
+
+  sequence.lead_in.size <= lead_in.size and sequence.cycle.size <= cycle.size
+}
+
+pub fn compare(a: Sequence<Int>, b: Sequence<Int>) -> Search {
+  claim (result == :never) == (a == b) by { equal_means_same_items(a, b) }
+
+  a.first_difference(b)
+}
