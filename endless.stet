@@ -4,7 +4,7 @@
 pub module
 
 part combining, matching
-part proofs/reducing, proofs/comparing
+part proofs/reducing, proofs/comparing, proofs/reshaping
 
 import ./cycles
 import ./proofs/arithmetic
@@ -78,24 +78,44 @@ pub fn Sequence.items(self, from: Position, to: Position) -> List<T> {
 
 // Returns the sequence without its first count items. A large count costs no more than a small one.
 pub fn Sequence.drop(self, count: Count) -> Sequence<T> {
-  if count < @lead_in.size { return reduced(copy @lead_in[count..], @cycle) }
+  claim every position: Position { identical(result.item(position), @item(count + position)) }
 
-  var cycle = copy @cycle
-  cycle.rotate_left((count - @lead_in.size) % @cycle.size)
-  reduced([], cycle)
+  if count < @lead_in.size { return reduced(copy @lead_in[count..], @cycle) }
+  reduced([], @cycle_from(count))
 }
 
 // Returns the items at positions 0, step, 2 * step and so on. To start elsewhere, drop some first.
 pub fn Sequence.sample(self, step: Step) -> Sequence<T> {
+  claim every position: Position { identical(result.item(position), @item(position * step)) }
+
   lead_in = List.filled_by(@lead_in.size.ceil_div(step), index => @lead_in[index * step])
 
   // The positions themselves could overflow, so this follows only their places in the cycle.
+  spec first = lead_in.size * step - @lead_in.size
+  proof samples_leave_lead_in(@lead_in.size, step, lead_in.size, lead_in.size)
   stride = step % @cycle.size
   var place = (lead_in.size * step - @lead_in.size) % @cycle.size
   var cycle = List<T>()
-  for _ in 0..@cycle.size / @cycle.size.gcd(step) {
+  common = @cycle.size.gcd(step)
+  for _ in 0..@cycle.size / common {
+    invariant place == (first + cycle.size * step) % @cycle.size
+    invariant every index, item in cycle {
+      identical(item, @cycle[(first + index * step) % @cycle.size])
+    }
+
+    proof arithmetic.add_remainder(place, step, @cycle.size)
+    proof arithmetic.add_remainder(step, first + cycle.size * step, @cycle.size)
     cycle.push(@cycle[place])
     place = (place + stride) % @cycle.size
+  }
+
+  prove every position: Position {
+    identical(item_of(lead_in, cycle, position), @item(position * step))
+  } by {
+    samples_leave_lead_in(@lead_in.size, step, lead_in.size, position)
+    if position >= lead_in.size {
+      samples_repeat(first, step, @cycle.size, common, position - lead_in.size)
+    }
   }
 
   reduced(lead_in, cycle)
@@ -106,6 +126,10 @@ pub fn Sequence.map<T, U: Equal + Copy + Owned, E>(
   self,
   convert: pure fn(T) -> U fails E,
 ) -> Sequence<U> fails E {
+  claim if succeeds {
+    every position: Position { identical(result.item(position), convert(@item(position))) }
+  }
+
   reduced(@lead_in.map(convert), @cycle.map(convert))
 }
 
@@ -114,6 +138,19 @@ pub fn Sequence.map<T, U: Equal + Copy + Owned, E>(
 // It fails if the fillers would take the lead-in past max_lead_in items.
 pub fn Sequence.delay(self, count: Count, filler: T, max_lead_in: Count) -> Sequence<T>
     fails LeadInTooLong {
+  claim fails
+    == (count > 0
+      and count + @lead_in.size > max_lead_in
+      and any position: Position { @item(position) != filler })
+  claim if succeeds {
+    every position: Position {
+      identical(
+        result.item(position),
+        if position < count { filler } else { @item(position - count) },
+      )
+    }
+  }
+
   if count == 0 or self == Sequence.constant(filler) { return self }
   check_lead_in(i128(count) + @lead_in.size, max_lead_in)
 
@@ -127,6 +164,13 @@ pub fn Sequence.delay(self, count: Count, filler: T, max_lead_in: Count) -> Sequ
 // It fails if the lead-in would have to grow past max_lead_in items to reach that position.
 pub fn Sequence.override(self, position: Position, item: T, max_lead_in: Count) -> Sequence<T>
     fails LeadInTooLong {
+  claim fails == (position >= max(@lead_in.size, max_lead_in) and item != @item(position))
+  claim if succeeds {
+    every other: Position {
+      identical(result.item(other), if other == position { item } else { @item(other) })
+    }
+  }
+
   var changes = Map<Position, T>()
   changes[position] = item
   @override_all(changes, max_lead_in)
@@ -135,9 +179,25 @@ pub fn Sequence.override(self, position: Position, item: T, max_lead_in: Count) 
 // Overrides several positions, and builds the result only once.
 pub fn Sequence.override_all(self, changes: Map<Position, T>, max_lead_in: Count) -> Sequence<T>
     fails LeadInTooLong {
+  claim fails == any position, item in changes {
+    position >= max(@lead_in.size, max_lead_in) and item != @item(position)
+  }
+
+  claim if succeeds {
+    every position: Position {
+      identical(result.item(position), changes.get(position) else @item(position))
+    }
+  }
+
   // An item that's already in place needs no lead-in, however far along it is.
   var last = @lead_in.size - 1
   for position, item in changes {
+    invariant last >= @lead_in.size - 1
+    invariant last < @lead_in.size or (changes.get(last) is some(latest) and latest != @item(last))
+    invariant every seen, wanted in changes {
+      _rest.has(seen) or seen <= last or wanted == @item(seen)
+    }
+
     if position > last and item != @at(position) { last = position }
   }
 
@@ -145,10 +205,40 @@ pub fn Sequence.override_all(self, changes: Map<Position, T>, max_lead_in: Count
 
   var lead_in = @items(0, last + 1)
   for position, item in changes {
+    invariant lead_in.size == last + 1
+    invariant every index, held in lead_in {
+      identical(
+        held,
+        if _rest.has(index) { @item(index) } else { changes.get(index) else @item(index) },
+      )
+    }
+
     if position <= last { lead_in[position] = item }
   }
 
-  reduced(lead_in, @drop(last + 1).cycle)
+  cycle = @cycle_from(last + 1)
+  prove every position: Position {
+    identical(item_of(lead_in, cycle, position), changes.get(position) else @item(position))
+  } by {
+    if position > last {
+      prove identical(cycle[(position - lead_in.size) % cycle.size], @item(position))
+    }
+  }
+
+  reduced(lead_in, cycle)
+}
+
+// Returns one turn of the cycle, starting from a position that's after the lead-in.
+fn Sequence.cycle_from(self, start: Position) -> List<T> {
+  require start >= @lead_in.size
+  claim result.size == @cycle.size
+  claim every index: Position { identical(result[index % result.size], @item(start + index)) } by {
+    continues_from(@lead_in, @cycle, start, index)
+  }
+
+  var cycle = copy @cycle
+  cycle.rotate_left((start - @lead_in.size) % @cycle.size)
+  cycle
 }
 
 fn check_lead_in(needed: i128, limit: Count) fails LeadInTooLong {

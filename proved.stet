@@ -1,6 +1,6 @@
 // This file is only here for its proofs. Generic code is proved for the types and closures that
 // it's given, so these functions give it some.
-import ./endless { Position, Search, Sequence }
+import ./endless { Count, Position, Search, Sequence, Step }
 
 pub proof fn equal_means_same_items(a: Sequence<Int>, b: Sequence<Int>) {
   claim (a == b) == every position: Position { a.item(position) == b.item(position) }
@@ -21,4 +21,17 @@ pub fn compare(a: Sequence<Int>, b: Sequence<Int>) -> Search {
   claim (result == :never) == (a == b) by { equal_means_same_items(a, b) }
 
   a.first_difference(b)
+}
+
+pub fn reshape(sequence: Sequence<Int>, count: Count, step: Step) -> Sequence<Bool> {
+  sequence.drop(count).sample(step).map(item => item > 0)
+}
+
+pub fn delay_and_override(
+  sequence: Sequence<Int>,
+  count: Count,
+  item: Int,
+  limit: Count,
+) -> Sequence<Int> {
+  sequence.delay(count, item, limit).override(count, item, limit)
 }
