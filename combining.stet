@@ -23,6 +23,13 @@ pub fn Sequence.zip<T, U: Equal + Copy + Owned>(
   other: Sequence<U>,
   max_cycle: Count,
 ) -> Sequence<(T, U)> fails CycleTooLong {
+  claim fails == not end_together_within(@cycle.size, other.cycle.size, max_cycle)
+  claim if succeeds {
+    every position: Position {
+      identical(result.item(position), (@item(position), other.item(position)))
+    }
+  }
+
   @zip_with(other, max_cycle, (mine, theirs) => (mine, theirs))
 }
 
@@ -36,10 +43,26 @@ pub fn Sequence.zip_with<T, U: Equal + Copy + Owned, V: Equal + Copy + Owned, E>
   max_cycle: Count,
   combine: pure fn(T, U) -> V fails E,
 ) -> Sequence<V> fails CycleTooLong | E {
+  claim (fails CycleTooLong) == not end_together_within(@cycle.size, other.cycle.size, max_cycle)
+  claim if succeeds {
+    every position: Position {
+      identical(result.item(position), combine(@item(position), other.item(position)))
+    }
+  }
+
   period = working_cycle_size(@cycle.size, other.cycle.size, max_cycle)
   start = max(@lead_in.size, other.lead_in.size)
   lead_in = List.filled_by(start, position => combine(@at(position), other.at(position)))
   cycle = List.filled_by(period, index => combine(@at(start + index), other.at(start + index)))
+  prove every position: Position {
+    identical(item_of(lead_in, cycle, position), combine(@item(position), other.item(position)))
+  } by {
+    if position >= start {
+      folds_back(@lead_in, @cycle, start, period, position)
+      folds_back(other.lead_in, other.cycle, start, period, position)
+    }
+  }
+
   reduced(lead_in, cycle)
 }
 
@@ -95,8 +118,26 @@ pub fn Sequence.first_difference(self, other: Sequence<T>) -> Search {
 
 fn working_cycle_size(first: Size, second: Size, limit: Count) -> Count fails CycleTooLong {
   require first > 0, second > 0
+  claim fails == not end_together_within(first, second, limit)
+  claim if succeeds {
+    0 < result <= limit and result % first == 0 and result % second == 0
+  }
 
-  needed = i128(first / first.gcd(second)) * second
+  common = first.gcd(second)
+  needed = i128(first / common) * second
+  proof is_common_multiple(first, second, common)
+  prove every size in 1..needed { size % first != 0 or size % second != 0 } by {
+    is_least_multiple(first, second, common, size)
+  }
+
   if needed > limit { fail CycleTooLong { needed, limit } }
+  proof end_together_at(first, second, limit, needed)
   Int(needed)
+}
+
+// Whether two cycles of these sizes, started together, both end at once within this many items.
+pub spec fn end_together_within(first: Int, second: Int, limit: Int) -> Bool {
+  require first > 0, second > 0
+
+  any size in 1..=limit { size % first == 0 and size % second == 0 }
 }

@@ -35,3 +35,11 @@ pub fn delay_and_override(
 ) -> Sequence<Int> {
   sequence.delay(count, item, limit).override(count, item, limit)
 }
+
+pub fn pair_up(a: Sequence<Int>, b: Sequence<Bool>, limit: Count) -> Sequence<(Int, Bool)> {
+  a.zip(b, limit)
+}
+
+pub fn larger(a: Sequence<Int>, b: Sequence<Int>, limit: Count) -> Sequence<Int> {
+  a.zip_with(b, limit, (x, y) => max(x, y))
+}
