@@ -72,17 +72,52 @@ pub fn Sequence.zip_with<T, U: Equal + Copy + Owned, V: Equal + Copy + Owned, E>
 // left out. A finite selection has no cycle, so it's never refused.
 pub fn Sequence.select(self, flags: Sequence<Bool>, max_cycle: Count) -> Selection<T>
     fails CycleTooLong {
+  claim fails
+    == (flags.cycle.has(true) and not end_together_within(@cycle.size, flags.cycle.size, max_cycle))
+  claim if succeeds { (result is :endless(_)) == flags.cycle.has(true) }
+  claim if succeeds and result is :endless(selected) {
+    every position: Position {
+      if flags.item(position) {
+        identical(selected.item(trues_before(flags, position)), @item(position))
+      }
+    }
+  }
+
+  claim if succeeds and result is :finite(selected) {
+    selected.size == trues_before(flags, flags.lead_in.size) and every position: Position {
+      if flags.item(position) {
+        identical(selected[trues_before(flags, position)], @item(position))
+      }
+    }
+  }
+
   if not flags.cycle.has(true) { return :finite(@flagged(flags, 0, flags.lead_in.size)) }
 
   period = working_cycle_size(@cycle.size, flags.cycle.size, max_cycle)
   start = max(@lead_in.size, flags.lead_in.size)
-  :endless(reduced(@flagged(flags, 0, start), @flagged(flags, start, start + period)))
+  lead_in = @flagged(flags, 0, start)
+  cycle = @flagged(flags, start, start + period)
+  prove cycle.size > 0 by { some_flag_is_true(flags, start, period) }
+  prove every position: Position {
+    if flags.item(position) {
+      identical(item_of(lead_in, cycle, trues_before(flags, position)), @item(position))
+    }
+  } by {
+    selected_item(lead_in, cycle, self, flags, start, period, position)
+  }
+
+  :endless(reduced(lead_in, cycle))
 }
 
 // Returns the items in from..to at the positions where flags is true.
 fn Sequence.flagged(self, flags: Sequence<Bool>, from: Position, to: Position) -> List<T> {
+  require from <= to
+  claim holds_flagged(result, self, flags, from, to)
+
   var items = List<T>()
   for position in from..to {
+    invariant holds_flagged(items, self, flags, from, position)
+
     if flags.at(position) { items.push(@at(position)) }
   }
 
@@ -140,4 +175,12 @@ pub spec fn end_together_within(first: Int, second: Int, limit: Int) -> Bool {
   require first > 0, second > 0
 
   any size in 1..=limit { size % first == 0 and size % second == 0 }
+}
+
+// The number of true flags at the positions before end.
+pub spec fn trues_before(flags: Sequence<Bool>, end: Int) -> Int {
+  require end >= 0
+  claim 0 <= result <= end
+
+  if end == 0 { 0 } else { trues_before(flags, end - 1) + Int(flags.item(end - 1)) }
 }

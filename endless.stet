@@ -4,7 +4,7 @@
 pub module
 
 part combining, matching
-part proofs/reducing, proofs/comparing, proofs/reshaping, proofs/combining
+part proofs/reducing, proofs/comparing, proofs/reshaping, proofs/combining, proofs/selecting
 
 import ./cycles
 import ./proofs/arithmetic

@@ -1,6 +1,6 @@
 // This file is only here for its proofs. Generic code is proved for the types and closures that
 // it's given, so these functions give it some.
-import ./endless { Count, Position, Search, Sequence, Step }
+import ./endless { Count, Position, Search, Selection, Sequence, Step }
 
 pub proof fn equal_means_same_items(a: Sequence<Int>, b: Sequence<Int>) {
   claim (a == b) == every position: Position { a.item(position) == b.item(position) }
@@ -42,4 +42,8 @@ pub fn pair_up(a: Sequence<Int>, b: Sequence<Bool>, limit: Count) -> Sequence<(I
 
 pub fn larger(a: Sequence<Int>, b: Sequence<Int>, limit: Count) -> Sequence<Int> {
   a.zip_with(b, limit, (x, y) => max(x, y))
+}
+
+pub fn select(items: Sequence<Int>, flags: Sequence<Bool>, limit: Count) -> Selection<Int> {
+  items.select(flags, limit)
 }
