@@ -4,7 +4,8 @@
 pub module
 
 part combining, matching
-part proofs/reducing, proofs/comparing, proofs/reshaping, proofs/combining, proofs/selecting
+part proofs/reducing, proofs/comparing, proofs/reshaping
+part proofs/combining, proofs/selecting, proofs/matching
 
 import ./cycles
 import ./proofs/arithmetic

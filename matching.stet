@@ -14,6 +14,12 @@ pub type Matches {
   lead_in_size: Size,
   cycle_size: Size,
 } where cycle_size > 0 and in_lead_in <= positions.size
+  claim every later in 0..@positions.size {
+    every earlier in 0..later { @positions[earlier] < @positions[later] }
+  }
+  claim every index, position in @positions {
+    position < @lead_in_size + @cycle_size and (index < @in_lead_in) == (position < @lead_in_size)
+  }
 
 // The match that was asked for exists, but its position is too large for an Int.
 pub data TooFar {}
@@ -26,9 +32,28 @@ TooFar is Shown {
 
 // Finds the items for which is_match is true, in one pass over the lead-in and the cycle.
 pub fn Sequence.matches<T, E>(self, is_match: pure fn(T) -> Bool fails E) -> Matches fails E {
+  claim if succeeds {
+    every position: Position { result.includes(position) == is_match(@item(position)) }
+  }
+
   var positions = List<Size>()
   for position in 0..@lead_in.size + @cycle.size {
+    invariant every later in 0..positions.size {
+      positions[later] < position
+        and every earlier in 0..later { positions[earlier] < positions[later] }
+    }
+
+    invariant every seen in 0..position { is_listed(positions, seen) == is_match(@item(seen)) }
+
     if is_match(@at(position)) { positions.push(position) }
+  }
+
+  prove every position: Position {
+    if position >= @lead_in.size {
+      identical(@item(@lead_in.size + (position - @lead_in.size) % @cycle.size), @item(position))
+    }
+  } by {
+    folds_back(@lead_in, @cycle, @lead_in.size, @cycle.size, position)
   }
 
   in_lead_in = positions.partition_point(position => position < @lead_in.size)
@@ -39,25 +64,96 @@ pub fn Sequence.matches<T, E>(self, is_match: pure fn(T) -> Bool fails E) -> Mat
 // short one.
 pub fn Matches.count(self, from: Position, to: Position) -> Count {
   require from <= to
+  claim never panics
+  claim result == @number_between(from, to)
 
+  proof count_between(self, from, to)
   @count_before(to) - @count_before(from)
 }
 
 // Returns the position of a match, where n = 0 means the first that's at or after from.
 pub fn Matches.nth(self, n: Count, from: Position = 0) -> Search fails TooFar {
+  claim never panics
+  claim terminates
+  claim if succeeds and result is :at(found) { @is_nth(found, n, from) }
+  claim if succeeds and result is :never {
+    every far: AnyPosition { not @is_nth(far.position, n, from) }
+  }
+
+  claim if fails {
+    any far: AnyPosition {
+      far.position > Int.max_value() and @is_nth(far.position, n, from)
+    }
+  }
+
   earlier = i128(@count_before(from)) + n
-  if earlier < @in_lead_in { return :at(@positions[Int(earlier)]) }
+  if earlier < @in_lead_in {
+    proof listed_match(self, earlier, 0)
+    proof match_is_nth(self, @positions[earlier], n, from)
+    return :at(@positions[Int(earlier)])
+  }
 
   per_turn = @positions.size - @in_lead_in
-  if per_turn == 0 { return :never }
+  if per_turn == 0 {
+    prove every far: AnyPosition { not @is_nth(far.position, n, from) } by {
+      count_between(self, from, far.position)
+      matches_run_out(self, far.position + 1)
+    }
+
+    return :never
+  }
 
   turns = (earlier - @in_lead_in) / per_turn
   index = @in_lead_in + Int((earlier - @in_lead_in) % per_turn)
-  :at(Int.of(turns * @cycle_size + @positions[index]) else fail TooFar {})
+  found = turns * @cycle_size + @positions[index]
+  proof {
+    listed_match(self, index, turns)
+    match_is_nth(self, found, n, from)
+    if found > Int.max_value() { is_too_far(self, AnyPosition { position: found }, n, from) }
+  }
+
+  :at(Int.of(found) else fail TooFar {})
 }
 
 fn Matches.count_before(self, end: Position) -> Count {
+  claim never panics
+  claim result == @number_before(end)
+
   turns = if end < @lead_in_size { 0 } else { (end - @lead_in_size) / @cycle_size }
   rest = end - turns * @cycle_size
-  turns * (@positions.size - @in_lead_in) + @positions.partition_point(position => position < rest)
+  rank = @positions.partition_point(position => position < rest)
+  proof count_is_rank(self, rest, rank)
+  proof if turns > 0 { count_multiplies(self, rest, turns) }
+  turns * (@positions.size - @in_lead_in) + rank
+}
+
+// The claims above are written in terms of these definitions, which are never compiled.
+
+// A position that may be too large for an Int.
+pub spec data AnyPosition { position: Int }
+
+// Whether there's a match at this position.
+pub spec fn Matches.includes(self, position: Int) -> Bool {
+  if position < @lead_in_size { return is_listed(@positions, position) }
+  is_listed(@positions, @lead_in_size + (position - @lead_in_size) % @cycle_size)
+}
+
+spec fn is_listed(positions: [Size], position: Int) -> Bool {
+  any listed in positions { listed == position }
+}
+
+pub spec fn Matches.number_between(self, from: Int, to: Int) -> Int {
+  range_list(from, to).count(position => @includes(position))
+}
+
+// Whether there's a match at this position, with exactly n others in from..position.
+pub spec fn Matches.is_nth(self, position: Int, n: Int, from: Int) -> Bool {
+  position >= from and @includes(position) and @number_between(from, position) == n
+}
+
+spec fn Matches.number_before(self, end: Int) -> Int {
+  require end >= 0
+  claim 0 <= result <= end
+
+  if end == 0 { 0 } else { @number_before(end - 1) + Int(@includes(end - 1)) }
 }

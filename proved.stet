@@ -47,3 +47,11 @@ pub fn larger(a: Sequence<Int>, b: Sequence<Int>, limit: Count) -> Sequence<Int>
 pub fn select(items: Sequence<Int>, flags: Sequence<Bool>, limit: Count) -> Selection<Int> {
   items.select(flags, limit)
 }
+
+// Counting through Matches gives the same number as looking at each position would.
+pub fn count_items(sequence: Sequence<Int>, wanted: Int, from: Position, to: Position) -> Count {
+  require from <= to
+  claim result == range_list(from, to).count(position => sequence.item(position) == wanted)
+
+  sequence.matches(item => item == wanted).count(from, to)
+}
