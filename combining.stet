@@ -57,6 +57,7 @@ pub fn Sequence.zip_with<T, U: Equal + Copy + Owned, V: Equal + Copy + Owned, E>
   prove every position: Position {
     identical(item_of(lead_in, cycle, position), combine(@item(position), other.item(position)))
   } by {
+    // Both sequences have the same item at the matching place of the first working cycle.
     if position >= start {
       folds_back(@lead_in, @cycle, start, period, position)
       folds_back(other.lead_in, other.cycle, start, period, position)
@@ -116,8 +117,6 @@ fn Sequence.flagged(self, flags: Sequence<Bool>, from: Position, to: Position) -
 
   var items = List<T>()
   for position in from..to {
-    invariant holds_flagged(items, self, flags, from, position)
-
     if flags.at(position) { items.push(@at(position)) }
   }
 
@@ -139,8 +138,6 @@ pub fn Sequence.first_difference(self, other: Sequence<T>) -> Search {
 
   end = max(@lead_in.size, other.lead_in.size) + @cycle.size + other.cycle.size
   for position in 0..end {
-    invariant every early in 0..position { @item(early) == other.item(early) }
-
     if @at(position) != other.at(position) { return :at(position) }
   }
 
@@ -160,7 +157,6 @@ fn working_cycle_size(first: Size, second: Size, limit: Count) -> Count fails Cy
 
   common = first.gcd(second)
   needed = i128(first / common) * second
-  proof is_common_multiple(first, second, common)
   prove every size in 1..needed { size % first != 0 or size % second != 0 } by {
     is_least_multiple(first, second, common, size)
   }

@@ -13,18 +13,16 @@ pub fn shortest_size<T: Equal>(cycle: [T]) -> Size {
   claim result == least_period(cycle)
 
   spec least = least_period(cycle)
-  proof periods_are_multiples(cycle, cycle.size)
-  proof arithmetic.product_divides(cycle.size / least, least)
 
   var size = cycle.size, untried = cycle.size
   while untried > 1 {
+    // Whatever still has to be divided out of size is a factor of untried.
     invariant size <= cycle.size and is_reducible(size, untried, least)
     decreases untried
 
     prime = smallest_factor(untried)
     proof {
       prime_is_tried(size, untried, least, prime)
-      periods_are_multiples(cycle, size)
       periods_are_multiples(cycle, size / prime)
       overlap_decides(cycle, size, size / prime)
     }
@@ -44,14 +42,9 @@ fn smallest_factor(number: Size) -> Size {
 
   var factor: Size = 2
   while factor <= number / factor {
-    invariant factor > 1 and every smaller in 2..factor { number % smaller != 0 }
     decreases number - factor
 
-    if number % factor == 0 {
-      proof smallest_is_prime(number, factor)
-      return factor
-    }
-
+    if number % factor == 0 { return factor }
     factor += 1
   }
 

@@ -4,8 +4,7 @@
 pub module
 
 part combining, matching
-part proofs/reducing, proofs/comparing, proofs/reshaping
-part proofs/combining, proofs/selecting, proofs/matching
+part proofs/reducing, proofs/comparing, proofs/combining, proofs/selecting, proofs/matching
 
 import ./cycles
 import ./proofs/arithmetic
@@ -91,32 +90,19 @@ pub fn Sequence.sample(self, step: Step) -> Sequence<T> {
 
   lead_in = List.filled_by(@lead_in.size.ceil_div(step), index => @lead_in[index * step])
 
-  // The positions themselves could overflow, so this follows only their places in the cycle.
-  spec first = lead_in.size * step - @lead_in.size
-  proof samples_leave_lead_in(@lead_in.size, step, lead_in.size, lead_in.size)
+  // The later positions could overflow, so this follows only their places in the cycle.
+  first = lead_in.size * step - @lead_in.size
+  prove first >= 0
   stride = step % @cycle.size
-  var place = (lead_in.size * step - @lead_in.size) % @cycle.size
-  var cycle = List<T>()
-  common = @cycle.size.gcd(step)
-  for _ in 0..@cycle.size / common {
+  var cycle = List<T>(), place = first % @cycle.size
+  for _ in 0..@cycle.size / @cycle.size.gcd(step) {
     invariant place == (first + cycle.size * step) % @cycle.size
     invariant every index, item in cycle {
       identical(item, @cycle[(first + index * step) % @cycle.size])
     }
 
-    proof arithmetic.add_remainder(place, step, @cycle.size)
-    proof arithmetic.add_remainder(step, first + cycle.size * step, @cycle.size)
     cycle.push(@cycle[place])
     place = (place + stride) % @cycle.size
-  }
-
-  prove every position: Position {
-    identical(item_of(lead_in, cycle, position), @item(position * step))
-  } by {
-    samples_leave_lead_in(@lead_in.size, step, lead_in.size, position)
-    if position >= lead_in.size {
-      samples_repeat(first, step, @cycle.size, common, position - lead_in.size)
-    }
   }
 
   reduced(lead_in, cycle)
@@ -193,7 +179,6 @@ pub fn Sequence.override_all(self, changes: Map<Position, T>, max_lead_in: Count
   // An item that's already in place needs no lead-in, however far along it is.
   var last = @lead_in.size - 1
   for position, item in changes {
-    invariant last >= @lead_in.size - 1
     invariant last < @lead_in.size or (changes.get(last) is some(latest) and latest != @item(last))
     invariant every seen, wanted in changes {
       _rest.has(seen) or seen <= last or wanted == @item(seen)
@@ -206,7 +191,6 @@ pub fn Sequence.override_all(self, changes: Map<Position, T>, max_lead_in: Count
 
   var lead_in = @items(0, last + 1)
   for position, item in changes {
-    invariant lead_in.size == last + 1
     invariant every index, held in lead_in {
       identical(
         held,
@@ -217,25 +201,14 @@ pub fn Sequence.override_all(self, changes: Map<Position, T>, max_lead_in: Count
     if position <= last { lead_in[position] = item }
   }
 
-  cycle = @cycle_from(last + 1)
-  prove every position: Position {
-    identical(item_of(lead_in, cycle, position), changes.get(position) else @item(position))
-  } by {
-    if position > last {
-      prove identical(cycle[(position - lead_in.size) % cycle.size], @item(position))
-    }
-  }
-
-  reduced(lead_in, cycle)
+  reduced(lead_in, @cycle_from(last + 1))
 }
 
 // Returns one turn of the cycle, starting from a position that's after the lead-in.
 fn Sequence.cycle_from(self, start: Position) -> List<T> {
   require start >= @lead_in.size
   claim result.size == @cycle.size
-  claim every index: Position { identical(result[index % result.size], @item(start + index)) } by {
-    continues_from(@lead_in, @cycle, start, index)
-  }
+  claim every index: Position { identical(result[index % result.size], @item(start + index)) }
 
   var cycle = copy @cycle
   cycle.rotate_left((start - @lead_in.size) % @cycle.size)
@@ -257,6 +230,7 @@ fn reduced<T: Equal + Copy + Owned>(take lead_in: List<T>, take cycle: List<T>) 
   // sooner, from the item that the lead-in had there.
   var kept = lead_in.size, start: Size = 0
   while kept > 0 {
+    // The part of the lead-in that has been given up is what the cycle has from start on.
     invariant follows_cycle(lead_in, cycle, kept, start)
 
     previous = if start == 0 { cycle.size - 1 } else { start - 1 }

@@ -48,14 +48,6 @@ pub fn Sequence.matches<T, E>(self, is_match: pure fn(T) -> Bool fails E) -> Mat
     if is_match(@at(position)) { positions.push(position) }
   }
 
-  prove every position: Position {
-    if position >= @lead_in.size {
-      identical(@item(@lead_in.size + (position - @lead_in.size) % @cycle.size), @item(position))
-    }
-  } by {
-    folds_back(@lead_in, @cycle, @lead_in.size, @cycle.size, position)
-  }
-
   in_lead_in = positions.partition_point(position => position < @lead_in.size)
   Matches { positions, in_lead_in, lead_in_size: @lead_in.size, cycle_size: @cycle.size }
 }
@@ -106,12 +98,7 @@ pub fn Matches.nth(self, n: Count, from: Position = 0) -> Search fails TooFar {
   turns = (earlier - @in_lead_in) / per_turn
   index = @in_lead_in + Int((earlier - @in_lead_in) % per_turn)
   found = turns * @cycle_size + @positions[index]
-  proof {
-    listed_match(self, index, turns)
-    match_is_nth(self, found, n, from)
-    if found > Int.max_value() { is_too_far(self, AnyPosition { position: found }, n, from) }
-  }
-
+  proof listed_match(self, index, turns)
   :at(Int.of(found) else fail TooFar {})
 }
 

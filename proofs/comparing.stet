@@ -11,8 +11,6 @@ proof fn turns_repeat<T: Exact>(lead_in: [T], cycle: [T], position: Int, turns: 
     item_of(lead_in, cycle, position + turns * cycle.size),
     item_of(lead_in, cycle, position),
   )
-
-  arithmetic.add_multiple(position - lead_in.size, turns, cycle.size)
 }
 
 // The theorem of Fine and Wilf. From a position beyond the comparison, going back by one cycle and
@@ -42,10 +40,6 @@ proof fn agree_forever<T: Exact>(
     agree_forever(a_lead_in, a_cycle, b_lead_in, b_cycle, back_by_a)
     agree_forever(a_lead_in, a_cycle, b_lead_in, b_cycle, back_by_b)
     agree_forever(a_lead_in, a_cycle, b_lead_in, b_cycle, back_by_both)
-    turns_repeat(a_lead_in, a_cycle, back_by_a, 1)
-    turns_repeat(a_lead_in, a_cycle, back_by_both, 1)
-    turns_repeat(b_lead_in, b_cycle, back_by_b, 1)
-    turns_repeat(b_lead_in, b_cycle, back_by_both, 1)
   }
 }
 
@@ -65,13 +59,8 @@ proof fn other_cycle_is_period<T: Equal + Copy + Owned>(
     // This position is past both lead-ins, and at that index of the sequence's cycle.
     spec near = sequence.lead_in.size + index
     spec far = near + lead_in.size * size
-    mul_monotonic(1, size, lead_in.size)
-    turns_repeat(sequence.lead_in, sequence.cycle, near, lead_in.size)
-    turns_repeat(sequence.lead_in, sequence.cycle, near + cycle.size, lead_in.size)
-    turns_repeat(lead_in, cycle, far, 1)
     agree_forever(sequence.lead_in, sequence.cycle, lead_in, cycle, far)
     agree_forever(sequence.lead_in, sequence.cycle, lead_in, cycle, far + cycle.size)
-    prove index % size == index
   }
 }
 
@@ -82,15 +71,10 @@ pub proof fn is_shortest<T: Equal + Copy + Owned>(sequence: Sequence<T>, lead_in
   claim sequence.lead_in.size <= lead_in.size and sequence.cycle.size <= cycle.size
 
   other_cycle_is_period(sequence, lead_in, cycle)
-  cycles.periods_are_multiples(sequence.cycle, cycle.size)
   if lead_in.size < sequence.lead_in.size {
     // The lead-in's last item would come round again as the cycle's last.
     spec last = sequence.lead_in.size - 1
-    spec size = sequence.cycle.size
     turns_repeat(lead_in, cycle, last, 1)
-    division_is_unique(cycle.size - 1, size, cycle.size / size - 1, size - 1)
-    prove identical(sequence.item(last), item_of(lead_in, cycle, last))
-    prove identical(sequence.item(last + cycle.size), item_of(lead_in, cycle, last + cycle.size))
   }
 }
 
@@ -101,12 +85,4 @@ pub proof fn is_unique<T: Equal + Copy + Owned>(a: Sequence<T>, b: Sequence<T>) 
 
   is_shortest(a, b.lead_in, b.cycle)
   is_shortest(b, a.lead_in, a.cycle)
-  prove every index, item in a.lead_in { identical(item, b.lead_in[index]) } by {
-    prove identical(a.item(index), b.item(index))
-  }
-
-  prove every index, item in a.cycle { identical(item, b.cycle[index]) } by {
-    prove identical(a.item(a.lead_in.size + index), b.item(a.lead_in.size + index))
-    prove index % a.cycle.size == index
-  }
 }

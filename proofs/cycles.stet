@@ -10,10 +10,8 @@ pub proof fn period_multiplies<T: Exact>(cycle: [T], period: Int, times: Int, in
 
   if times > 0 {
     spec before = index + (times - 1) * period
-    mul_nonnegative(times - 1, period)
     period_multiplies(cycle, period, times - 1, index)
     arithmetic.add_remainder(period, before, cycle.size)
-    prove identical(cycle[(before % cycle.size + period) % cycle.size], cycle[before % cycle.size])
   }
 }
 
@@ -31,7 +29,6 @@ pub proof fn periods_are_multiples<T: Exact>(cycle: [T], period: Int) {
   }
 
   prove has_period(cycle, period) == has_period(cycle, rest)
-  prove has_period(cycle, 0)
 }
 
 // The first run of a period's size gives every item.
@@ -48,11 +45,7 @@ proof fn overlap_repeats<T: Exact>(cycle: [T], size: Int, shorter: Int, index: I
   decreases index
   claim identical(cycle[index], cycle[index % shorter])
 
-  if index >= shorter {
-    overlap_repeats(cycle, size, shorter, index - shorter)
-    arithmetic.add_multiple(index - shorter, 1, shorter)
-    prove identical(cycle[shorter..size][index - shorter], cycle[..size - shorter][index - shorter])
-  }
+  if index >= shorter { overlap_repeats(cycle, size, shorter, index - shorter) }
 }
 
 // To test a divisor of a known period, it's enough to compare one run of that period with itself.
@@ -61,9 +54,7 @@ proof fn overlap_decides<T: Exact>(cycle: [T], size: Int, shorter: Int) {
   claim identical(cycle[shorter..size], cycle[..size - shorter]) == has_period(cycle, shorter)
 
   if has_period(cycle, shorter) {
-    prove every index in 0..size - shorter { identical(cycle[index + shorter], cycle[index]) } by {
-      prove (index + shorter) % cycle.size == index + shorter
-    }
+    prove every index in 0..size - shorter { identical(cycle[index + shorter], cycle[index]) }
 
     prove identical(cycle[shorter..size], cycle[..size - shorter])
   } else if identical(cycle[shorter..size], cycle[..size - shorter]) {
@@ -106,49 +97,18 @@ proof fn prime_is_tried(size: Int, untried: Int, least: Int, prime: Int) {
   prove size == untried * whole
   prove rest > 0 and whole > 0 and excess > 0 and spare > 0
   multiply_both_sides(untried, prime * rest, whole)
-  mul_nonnegative(rest, whole)
-  arithmetic.product_divides(prime, rest * whole)
   prove shorter == rest * whole and size == shorter * prime
-  arithmetic.product_divides(rest, whole)
-  prove shorter > 0
-  arithmetic.product_divides(shorter, prime)
   if shorter % least == 0 {
     spec less = shorter / least
-    prove shorter == least * less
-    prove less > 0
     multiply_both_sides(shorter, least * less, prime)
     arithmetic.product_divides(least, less * prime)
-    prove excess == less * prime
-    multiply_both_sides(excess, less * prime, spare)
     arithmetic.product_divides(prime, less * spare)
-    prove rest == less * spare
-    arithmetic.product_divides(less, spare)
   } else {
-    if excess % prime == 0 {
-      multiply_both_sides(excess, excess / prime * prime, least)
-      arithmetic.product_divides(least, excess / prime)
-      arithmetic.product_divides(prime, least * (excess / prime))
-      prove shorter == least * (excess / prime)
-    }
+    if excess % prime == 0 { arithmetic.product_divides(prime, least * (excess / prime)) }
 
     arithmetic.prime_divides_factor(prime, excess, spare)
     prove spare == spare / prime * prime
-    multiply_both_sides(spare, spare / prime * prime, excess)
-    arithmetic.product_divides(excess, spare / prime)
     arithmetic.product_divides(prime, excess * (spare / prime))
-    prove rest == excess * (spare / prime)
-    arithmetic.divides_in_turn(rest, shorter, size)
-  }
-}
-
-// A number's smallest factor is a prime, since a factor of it would be a smaller one.
-proof fn smallest_is_prime(number: Int, factor: Int) {
-  require number > 1, factor > 1, number % factor == 0
-  require every smaller in 2..factor { number % smaller != 0 }
-  claim arithmetic.is_prime(factor)
-
-  prove every smaller in 2..factor { factor % smaller != 0 } by {
-    arithmetic.divides_in_turn(smaller, factor, number)
   }
 }
 
@@ -160,13 +120,6 @@ proof fn no_factor_is_left(number: Int, bound: Int) {
 
   prove every factor in 2..number { number % factor != 0 } by {
     spec partner = number / factor
-    prove number == partner * factor
-    prove partner > 1 and factor >= bound
-    arithmetic.product_divides(partner, factor)
     prove number % partner == 0
-    prove partner >= bound
-    mul_monotonic(bound, partner, factor)
-    mul_monotonic(bound, factor, bound)
-    quotient_bound(number, bound, bound)
   }
 }

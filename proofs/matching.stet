@@ -10,23 +10,11 @@ proof fn count_is_rank(matches: Matches, end: Int, rank: Int) {
   claim matches.number_before(end) == rank
 
   if end > 0 {
-    if end > matches.lead_in_size {
-      division_is_unique(
-        end - 1 - matches.lead_in_size,
-        matches.cycle_size,
-        0,
-        end - 1 - matches.lead_in_size,
-      )
-    }
-
-    prove matches.includes(end - 1) == is_listed(matches.positions, end - 1)
     if rank > 0 and matches.positions[rank - 1] == end - 1 {
       count_is_rank(matches, end - 1, rank - 1)
     } else {
       count_is_rank(matches, end - 1, rank)
     }
-  } else if rank > 0 {
-    prove matches.positions[0] >= 0
   }
 }
 
@@ -42,8 +30,6 @@ proof fn count_repeats(matches: Matches, end: Int) {
     count_is_rank(matches, end + matches.cycle_size, matches.positions.size)
   } else {
     count_repeats(matches, end - 1)
-    arithmetic.add_multiple(end - 1 - matches.lead_in_size, 1, matches.cycle_size)
-    prove matches.includes(end - 1 + matches.cycle_size) == matches.includes(end - 1)
   }
 }
 
@@ -80,10 +66,7 @@ proof fn listed_match(matches: Matches, index: Int, turns: Int) {
 
   spec position = matches.positions[index]
   count_is_rank(matches, position, index)
-  if index >= matches.in_lead_in {
-    count_multiplies(matches, position, turns)
-    index_splits(turns, position - matches.lead_in_size, matches.cycle_size)
-  }
+  if index >= matches.in_lead_in { count_multiplies(matches, position, turns) }
 }
 
 // If the cycle has no match, no count is more than the lead-in's.
@@ -92,9 +75,6 @@ proof fn matches_run_out(matches: Matches, end: Int) {
   claim matches.number_before(end) <= matches.in_lead_in
 
   count_is_rank(matches, matches.lead_in_size, matches.in_lead_in)
-  count_multiplies(matches, matches.lead_in_size, end)
-  mul_monotonic(1, matches.cycle_size, end)
-  count_between(matches, end, matches.lead_in_size + end * matches.cycle_size)
 }
 
 // A match that has n others between it and from is the one that was asked for.
@@ -103,16 +83,5 @@ proof fn match_is_nth(matches: Matches, found: Int, n: Int, from: Int) {
   require matches.number_before(found) == matches.number_before(from) + n
   claim matches.is_nth(found, n, from)
 
-  if found < from {
-    count_between(matches, found + 1, from)
-  } else {
-    count_between(matches, from, found)
-  }
-}
-
-proof fn is_too_far(matches: Matches, far: AnyPosition, n: Int, from: Int) {
-  require from >= 0, far.position > Int.max_value(), matches.is_nth(far.position, n, from)
-  claim any beyond: AnyPosition {
-    beyond.position > Int.max_value() and matches.is_nth(beyond.position, n, from)
-  }
+  if found >= from { count_between(matches, from, found) }
 }

@@ -9,19 +9,6 @@ spec fn rotated<T: Exact>(cycle: [T], start: Int) -> [T] {
   cycle[start..] + cycle[..start]
 }
 
-proof fn rotated_item<T: Exact>(cycle: [T], start: Int, index: Int) {
-  require 0 <= start < cycle.size, index >= 0
-  claim identical(rotated(cycle, start)[index % cycle.size], cycle[(start + index) % cycle.size])
-
-  arithmetic.add_remainder(start, index, cycle.size)
-  spec sum = start + index % cycle.size
-  if sum >= cycle.size {
-    division_is_unique(sum, cycle.size, 1, sum - cycle.size)
-  } else {
-    division_is_unique(sum, cycle.size, 0, sum)
-  }
-}
-
 // Where the cycle's items are in a rotated run of it.
 proof fn run_item<T: Exact>(cycle: [T], size: Int, start: Int, index: Int) {
   require 0 <= start < size <= cycle.size, cycles.has_period(cycle, size), index >= 0
@@ -31,8 +18,6 @@ proof fn run_item<T: Exact>(cycle: [T], size: Int, start: Int, index: Int) {
   )
 
   cycles.run_repeats(cycle, size, index)
-  rotated_item(cycle[..size], start, index + size - start)
-  arithmetic.add_multiple(index, 1, size)
 }
 
 // A period of the rotated run would be one of the whole cycle, which has none that's shorter.
@@ -52,8 +37,6 @@ proof fn run_is_shortest<T: Exact>(cycle: [T], size: Int, start: Int) {
     cycles.period_multiplies(run, period, 1, place)
     prove index % cycle.size == index
   }
-
-  prove cycles.has_period(cycle, period)
 }
 
 proof fn run_has_same_item<T: Exact>(lead_in: [T], cycle: [T], size: Int, position: Int) {
@@ -84,16 +67,6 @@ proof fn follows_one_more<T: Exact>(
   require previous == if start == 0 { cycle.size - 1 } else { start - 1 }
   require identical(lead_in[kept - 1], cycle[previous])
   claim follows_cycle(lead_in, cycle, kept - 1, previous)
-
-  prove every position in kept..lead_in.size + 1 {
-    (previous + position - (kept - 1)) % cycle.size == (start + position - kept) % cycle.size
-  } by {
-    arithmetic.add_multiple(start + position - kept, 1, cycle.size)
-  }
-
-  prove previous % cycle.size == previous
-
-  arithmetic.add_multiple(start + lead_in.size - kept, 1, cycle.size)
 }
 
 proof fn sooner_has_same_item<T: Exact>(
@@ -108,9 +81,4 @@ proof fn sooner_has_same_item<T: Exact>(
     item_of(lead_in[..kept], rotated(cycle, start), position),
     item_of(lead_in, cycle, position),
   )
-
-  if position >= kept { rotated_item(cycle, start, position - kept) }
-  if position >= lead_in.size {
-    arithmetic.add_remainder(position - lead_in.size, start + lead_in.size - kept, cycle.size)
-  }
 }

@@ -28,11 +28,7 @@ proof fn trues_repeat(flags: Sequence<Bool>, start: Int, period: Int, position: 
   claim trues_before(flags, position + period) - trues_before(flags, position)
     == trues_before(flags, start + period) - trues_before(flags, start)
 
-  if position > start {
-    trues_repeat(flags, start, period, position - 1)
-    turns_repeat(flags.lead_in, flags.cycle, position - 1, period / flags.cycle.size)
-    prove flags.item(position - 1 + period) == flags.item(position - 1)
-  }
+  if position > start { trues_repeat(flags, start, period, position - 1) }
 }
 
 proof fn trues_multiply(flags: Sequence<Bool>, start: Int, period: Int, position: Int, turns: Int) {
@@ -60,11 +56,7 @@ proof fn some_flag_is_true(flags: Sequence<Bool>, start: Int, period: Int) {
   if flags.cycle.find(true) is some(index) {
     spec near = flags.lead_in.size + index
     spec far = near + start * flags.cycle.size
-    mul_monotonic(1, flags.cycle.size, start)
-    turns_repeat(flags.lead_in, flags.cycle, near, start)
     folds_back(flags.lead_in, flags.cycle, start, period, far)
-    prove index % flags.cycle.size == index
-    prove flags.item(start + (far - start) % period)
   }
 }
 
@@ -88,12 +80,8 @@ proof fn selected_item<T: Equal + Copy + Owned>(
     spec turns = (position - start) / period
     spec folded = start + (position - start) % period
     spec index = trues_before(flags, folded) - lead_in.size
-    folds_back(flags.lead_in, flags.cycle, start, period, position)
-    folds_back(source.lead_in, source.cycle, start, period, position)
-    prove flags.item(folded)
     prove 0 <= index < cycle.size and identical(cycle[index], source.item(folded))
     trues_multiply(flags, start, period, folded, turns)
     prove trues_before(flags, position) == lead_in.size + turns * cycle.size + index
-    index_splits(turns, index, cycle.size)
   }
 }
