@@ -129,6 +129,7 @@ fn Sequence.flagged(self, flags: Sequence<Bool>, from: Position, to: Position) -
 // It needs no working cycle. Two cycles that agree for as long as their sizes added together will
 // agree forever (the theorem of Fine and Wilf).
 pub fn Sequence.first_difference(self, other: Sequence<T>) -> Search {
+  claim never panics
   claim terminates
   claim match result {
     :at(found) => @item(found) != other.item(found)

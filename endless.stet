@@ -45,6 +45,7 @@ LeadInTooLong is Shown {
 
 // Returns the sequence that opens with lead_in and then repeats cycle, in its shortest description.
 pub fn Sequence.new(take lead_in: List<T>, take cycle: List<T>) -> Sequence<T> fails EmptyCycle {
+  claim never panics
   claim fails == ((old cycle).size == 0)
   claim if succeeds { result.is_described_by(old lead_in, old cycle) }
 
@@ -61,6 +62,7 @@ pub fn Sequence.constant(take item: T) -> Sequence<T> {
 
 // Returns the item at a position, in constant time.
 pub fn Sequence.at(self, position: Position) -> read T {
+  claim never panics
   claim identical(result, @item(position))
 
   if position < @lead_in.size { return @lead_in[position] }
@@ -78,6 +80,7 @@ pub fn Sequence.items(self, from: Position, to: Position) -> List<T> {
 
 // Returns the sequence without its first count items. A large count costs no more than a small one.
 pub fn Sequence.drop(self, count: Count) -> Sequence<T> {
+  claim never panics
   claim every position: Position { identical(result.item(position), @item(count + position)) }
 
   if count < @lead_in.size { return reduced(copy @lead_in[count..], @cycle) }
@@ -86,6 +89,7 @@ pub fn Sequence.drop(self, count: Count) -> Sequence<T> {
 
 // Returns the items at positions 0, step, 2 * step and so on. To start elsewhere, drop some first.
 pub fn Sequence.sample(self, step: Step) -> Sequence<T> {
+  claim never panics
   claim every position: Position { identical(result.item(position), @item(position * step)) }
 
   lead_in = List.filled_by(@lead_in.size.ceil_div(step), index => @lead_in[index * step])
@@ -125,6 +129,7 @@ pub fn Sequence.map<T, U: Equal + Copy + Owned, E>(
 // It fails if the fillers would take the lead-in past max_lead_in items.
 pub fn Sequence.delay(self, count: Count, filler: T, max_lead_in: Count) -> Sequence<T>
     fails LeadInTooLong {
+  claim never panics
   claim fails
     == (count > 0
       and count + @lead_in.size > max_lead_in
@@ -151,6 +156,7 @@ pub fn Sequence.delay(self, count: Count, filler: T, max_lead_in: Count) -> Sequ
 // It fails if the lead-in would have to grow past max_lead_in items to reach that position.
 pub fn Sequence.override(self, position: Position, item: T, max_lead_in: Count) -> Sequence<T>
     fails LeadInTooLong {
+  claim never panics
   claim fails == (position >= max(@lead_in.size, max_lead_in) and item != @item(position))
   claim if succeeds {
     every other: Position {
@@ -166,6 +172,7 @@ pub fn Sequence.override(self, position: Position, item: T, max_lead_in: Count) 
 // Overrides several positions, and builds the result only once.
 pub fn Sequence.override_all(self, changes: Map<Position, T>, max_lead_in: Count) -> Sequence<T>
     fails LeadInTooLong {
+  claim never panics
   claim fails == any position, item in changes {
     position >= max(@lead_in.size, max_lead_in) and item != @item(position)
   }
@@ -222,6 +229,7 @@ fn check_lead_in(needed: i128, limit: Count) fails LeadInTooLong {
 // Returns the shortest description of the sequence that opens with lead_in and then repeats cycle.
 fn reduced<T: Equal + Copy + Owned>(take lead_in: List<T>, take cycle: List<T>) -> Sequence<T> {
   require cycle.size > 0
+  claim terminates
   claim result.is_described_by(old lead_in, old cycle)
 
   cycle.truncate(cycles.shortest_size(cycle))
@@ -232,6 +240,7 @@ fn reduced<T: Equal + Copy + Owned>(take lead_in: List<T>, take cycle: List<T>) 
   while kept > 0 {
     // The part of the lead-in that has been given up is what the cycle has from start on.
     invariant follows_cycle(lead_in, cycle, kept, start)
+    decreases kept
 
     previous = if start == 0 { cycle.size - 1 } else { start - 1 }
     if lead_in[kept - 1] != cycle[previous] { break }

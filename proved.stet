@@ -2,6 +2,8 @@
 // it's given, so these functions give it some.
 import ./endless { Count, Position, Search, Selection, Sequence, Step }
 
+pub data Description { lead_in: List<Int>, cycle: List<Int> }
+
 pub proof fn equal_means_same_items(a: Sequence<Int>, b: Sequence<Int>) {
   claim (a == b) == every position: Position { a.item(position) == b.item(position) }
 
@@ -9,13 +11,14 @@ pub proof fn equal_means_same_items(a: Sequence<Int>, b: Sequence<Int>) {
 }
 
 // Wherever a sequence came from, no other way of writing its items is shorter in either part.
-pub fn is_no_longer(sequence: Sequence<Int>, lead_in: List<Int>, cycle: List<Int>) -> Bool {
-  claim if sequence.is_described_by(lead_in, cycle) { result } by {
-    endless.is_shortest(sequence, lead_in, cycle)
-  }
+pub proof fn none_is_shorter(sequence: Sequence<Int>, other: Description) {
+  require sequence.is_described_by(other.lead_in, other.cycle)
+  claim sequence.lead_in.size <= other.lead_in.size and sequence.cycle.size <= other.cycle.size
 
-  sequence.lead_in.size <= lead_in.size and sequence.cycle.size <= cycle.size
+  endless.is_shortest(sequence, other.lead_in, other.cycle)
 }
+
+pub fn describe(given: Description) -> Sequence<Int> { Sequence.new(given.lead_in, given.cycle) }
 
 pub fn compare(a: Sequence<Int>, b: Sequence<Int>) -> Search {
   claim (result == :never) == (a == b) by { equal_means_same_items(a, b) }
