@@ -42,3 +42,13 @@ test "all small flags select as in the model" {
     expect_as_in_model(Description { lead_in: [2, 2], cycle: [0, 1, 2, 1] }, flags)
   }
 }
+
+// Walking this working cycle would take far longer than a test is given.
+test "a huge selection is refused before any of it is built" {
+  numbers = Sequence.new([], List.filled_by(500_009, index => index))
+  flags = Sequence.new([], List.filled_by(500_029, index => index > 0))
+  expect numbers.select(flags, max_cycle: 1_000_000) fails CycleTooLong {
+    needed: 250_019_000_261,
+    limit: 1_000_000,
+  }
+}
