@@ -13,10 +13,7 @@
 5. A combination whose working cycle is over my limit is refused before it's built, and one that's within my limit is never refused.
 
 ## Other rules
-- A sequence needs at least one item in its cycle. Its lead-in may be empty.
-- A delay is measured against `max_lead_in` before it's reduced: its fillers and the old lead-in both count.
-- A delay or an override that adds nothing to the lead-in is never refused, whatever the limit. That covers an override inside the lead-in, an override by the item that's already there, a delay of 0, and a delay of a constant by its own item.
-- A combination's working cycle is the least common multiple of the two sequences' shortest cycles. It may equal the limit. If it's over, the call is refused even where the result would have reduced to less.
+- A delay is measured against `max_lead_in` before it's reduced, so its fillers and the old lead-in both count.
+- No `max_lead_in` refuses an override inside the lead-in, an override by the item that's already there, a delay of 0, or a delay of a constant by its own item.
+- A combination's working cycle comes from the two sequences' shortest cycles, and not from how they were first written. If it's over the limit, the call is refused even where the result would have reduced to less.
 - In a selection, the working cycle counts every position, and not only the flagged ones. A finite selection is never refused.
-- Positions are Ints from 0 up, and a range includes its start but not its end. A negative position or count, a step below 1 and a range that ends before it starts are the caller's mistakes, and panic.
-- A match that exists beyond the largest Int fails with `TooFar`. It's never reported as never.

@@ -1,3 +1,66 @@
 # endless
 
-A Stet package for infinite sequences made of a lead-in and a repeating cycle. SPEC.md describes it.
+A Stet package for infinite sequences that repeat after an irregular start, such as shift patterns, blinking signals and firing schedules. A sequence is a lead-in and then a cycle. Both are always as short as they can be, so `==` says whether two sequences have the same items forever.
+
+Add it to your project with `stet add PATH/TO/THIS/FOLDER local/endless`.
+
+```stet
+import local/endless { Sequence }
+
+fn main() {
+  // Two warm-up ticks, and then a flash on every third tick.
+  lamp = Sequence<Bool>.new([true, true], [true, false, false, true, false, false])
+  Console.print("{lamp.lead_in} {lamp.cycle}")  // [true, true] [true, false, false]
+
+  horn = Sequence<Bool>.new([], [true, false, false, false])
+  both = lamp.zip(horn, max_cycle: 1000).matches(pair => pair == (true, true))
+  Console.print("{both.count(0, 1_000_000_000_000)}")  // 83333333334
+  Console.print("{both.nth(2)}")  // at(20)
+
+  faulty = lamp.override(50, false, max_lead_in: 1000)
+  Console.print("{faulty.first_difference(lamp)}")  // at(50)
+  Console.print("{faulty.drop(51).first_difference(lamp.drop(51))}")  // never
+}
+```
+
+demo/main.stet is a longer program, about two nurses' shifts.
+
+## Calls
+Positions and matches are numbered from 0, and a range leaves out its end. Each call returns a new value.
+
+| Call | What it gives |
+|-|-|
+| `Sequence.new(lead_in, cycle)`, `Sequence.constant(item)` | A sequence. An empty cycle fails with `EmptyCycle`. |
+| `lead_in`, `cycle` | Its shortest description. |
+| `at(position)`, `items(from, to)` | One item, or a list of them. |
+| `drop(count)` | The sequence without its first items. |
+| `delay(count, filler, max_lead_in)` | The sequence with fillers in front. |
+| `sample(step)` | The items at 0, `step`, `2 * step` and so on. |
+| `override(position, item, max_lead_in)`, `override_all(changes, max_lead_in)` | The sequence with other items at one position, or at those in a Map. |
+| `map(convert)` | The sequence of converted items. |
+| `zip(other, max_cycle)`, `zip_with(other, max_cycle, combine)` | The sequence of pairs, or of what `combine` makes of them. |
+| `select(flags, max_cycle)` | The items where `flags` is true: `:endless(sequence)`, or `:finite(list)` if they run out. |
+| `first_difference(other)` | `:at(position)` or `:never`. |
+| `matches(is_match)` | A `Matches`, which you can keep for many of the next two calls. |
+| `Matches.count(from, to)` | The number of matches in a range. |
+| `Matches.nth(n, from = 0)` | `:at(position)` or `:never`. It fails with `TooFar` if the match is beyond the largest Int. |
+
+**Limits.** Zipping and selecting work through the least common multiple of the two cycles' sizes. If that's more than `max_cycle`, they fail with `CycleTooLong` before building anything. A lead-in is stored item by item, so a delay or an override that would take it past `max_lead_in` fails with `LeadInTooLong`. Choose limits that your memory can hold.
+
+**Cost.** `at` takes constant time, and `count` and `nth` take a binary search. The calls that make a sequence take about as long as the descriptions that they read and build: under half a second for ten million flags.
+
+**Items** can be of any type that has `==` and can be copied and stored. Items that are `==` count as the same, so 0.0 may stand in for -0.0. A NaN isn't equal to itself, so sequences that hold one aren't reduced or compared usefully.
+
+## What's proved
+- A new sequence has the items that it was given. Dropping, delaying, sampling, overriding, mapping, zipping and selecting give the right item at every position that an Int can hold.
+- No other description of a sequence has a shorter lead-in or a shorter cycle, and two sequences are `==` exactly when their items are the same.
+- A count is exact over any range.
+- `nth` and `first_difference` always end, give the right position, and say never only when there's none. `TooFar` means that the match exists beyond the largest Int.
+- A zip or an endless selection is refused exactly when its working cycle is over `max_cycle`.
+- No position, count or step, however large, makes `at`, `drop`, `sample`, `delay`, `override`, `count` or `nth` overflow or panic, as long as the result fits in memory.
+
+The proofs are checked for the item types and closures in this project: Int throughout (proved.stet), and Bool, pairs and a variant in places. Other types and closures run the same code.
+
+**Only tested:** that a refusal comes before anything is built, the sizes and messages in failures, that a closure's own failure reaches the caller, and speed. The tests also compare the operations, alone and in chains, with a model that writes sequences out as long lists.
+
+**Checked at run time:** a negative position, count or limit, a step below 1, or a range that ends before it starts panics.
