@@ -24,6 +24,7 @@ pub fn Sequence.zip<T, U: Equal + Copy + Owned>(
   max_cycle: Count,
 ) -> Sequence<(T, U)> fails CycleTooLong {
   claim fails == not end_together_within(@cycle.size, other.cycle.size, max_cycle)
+  claim if fails { cost.memory() == 0 }
   claim if succeeds {
     every position: Position {
       identical(result.item(position), (@item(position), other.item(position)))
@@ -44,6 +45,7 @@ pub fn Sequence.zip_with<T, U: Equal + Copy + Owned, V: Equal + Copy + Owned, E>
   combine: pure fn(T, U) -> V fails E,
 ) -> Sequence<V> fails CycleTooLong | E {
   claim (fails CycleTooLong) == not end_together_within(@cycle.size, other.cycle.size, max_cycle)
+  claim if fails CycleTooLong(_) { cost.memory() == 0 }
   claim if succeeds {
     every position: Position {
       identical(result.item(position), combine(@item(position), other.item(position)))
@@ -75,6 +77,9 @@ pub fn Sequence.select(self, flags: Sequence<Bool>, max_cycle: Count) -> Selecti
     fails CycleTooLong {
   claim fails
     == (flags.cycle.has(true) and not end_together_within(@cycle.size, flags.cycle.size, max_cycle))
+
+  // Nothing is built before a refusal, not even the lead-in.
+  claim if fails { cost.memory() == 0 }
   claim if succeeds { (result is :endless(_)) == flags.cycle.has(true) }
   claim if succeeds and result is :endless(selected) {
     every position: Position {

@@ -6,6 +6,7 @@ pub module
 part combining, matching
 part proofs/reducing, proofs/comparing, proofs/combining, proofs/selecting, proofs/matching
 
+import cost
 import ./cycles
 import ./proofs/arithmetic
 
