@@ -75,6 +75,7 @@ pub fn Sequence.zip_with<T, U: Equal + Copy + Owned, V: Equal + Copy + Owned, E>
 // left out. A finite selection has no cycle, so it's never refused.
 pub fn Sequence.select(self, flags: Sequence<Bool>, max_cycle: Count) -> Selection<T>
     fails CycleTooLong {
+  claim never panics
   claim fails
     == (flags.cycle.has(true) and not end_together_within(@cycle.size, flags.cycle.size, max_cycle))
 
@@ -97,12 +98,12 @@ pub fn Sequence.select(self, flags: Sequence<Bool>, max_cycle: Count) -> Selecti
     }
   }
 
-  if not flags.cycle.has(true) { return :finite(@flagged(flags, 0, flags.lead_in.size)) }
+  if not flags.cycle.has(true) { return :finite(@flagged(flags, 0, u64(flags.lead_in.size))) }
 
   period = working_cycle_size(@cycle.size, flags.cycle.size, max_cycle)
   start = max(@lead_in.size, flags.lead_in.size)
-  lead_in = @flagged(flags, 0, start)
-  cycle = @flagged(flags, start, start + period)
+  lead_in = @flagged(flags, 0, u64(start))
+  cycle = @flagged(flags, u64(start), u64(start) + u64(period))
   prove cycle.size > 0 by { some_flag_is_true(flags, start, period) }
   prove every position: Position {
     if flags.item(position) {
@@ -115,14 +116,15 @@ pub fn Sequence.select(self, flags: Sequence<Bool>, max_cycle: Count) -> Selecti
   :endless(reduced(lead_in, cycle))
 }
 
-// Returns the items in from..to at the positions where flags is true.
-fn Sequence.flagged(self, flags: Sequence<Bool>, from: Position, to: Position) -> List<T> {
+// Returns the items in from..to at the positions where flags is true. They're u64s because
+// a working cycle that's within the limit can still end beyond the largest Int.
+fn Sequence.flagged(self, flags: Sequence<Bool>, from: u64, to: u64) -> List<T> {
   require from <= to
   claim holds_flagged(result, self, flags, from, to)
 
   var items = List<T>()
   for position in from..to {
-    if flags.at(position) { items.push(@at(position)) }
+    if flags.at_u64(position) { items.push(@at_u64(position)) }
   }
 
   items

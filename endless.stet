@@ -66,8 +66,15 @@ pub fn Sequence.at(self, position: Position) -> read T {
   claim never panics
   claim identical(result, @item(position))
 
-  if position < @lead_in.size { return @lead_in[position] }
-  @cycle[(position - @lead_in.size) % @cycle.size]
+  @at_u64(u64(position))
+}
+
+fn Sequence.at_u64(self, position: u64) -> read T {
+  claim identical(result, @item(position))
+
+  start = u64(@lead_in.size)
+  if position < start { return @lead_in[Int(position)] }
+  @cycle[Int((position - start) % u64(@cycle.size))]
 }
 
 // Returns the items at the positions in from..to.
