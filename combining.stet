@@ -23,6 +23,7 @@ pub fn Sequence.zip<T, U: Equal + Copy + Owned>(
   other: Sequence<U>,
   max_cycle: Count,
 ) -> Sequence<(T, U)> fails CycleTooLong {
+  claim never panics
   claim fails == not end_together_within(@cycle.size, other.cycle.size, max_cycle)
   claim if fails { cost.memory() == 0 }
   claim if succeeds {
@@ -44,6 +45,7 @@ pub fn Sequence.zip_with<T, U: Equal + Copy + Owned, V: Equal + Copy + Owned, E>
   max_cycle: Count,
   combine: pure fn(T, U) -> V fails E,
 ) -> Sequence<V> fails CycleTooLong | E {
+  claim never panics
   claim (fails CycleTooLong) == not end_together_within(@cycle.size, other.cycle.size, max_cycle)
   claim if fails CycleTooLong(_) { cost.memory() == 0 }
   claim if succeeds {
@@ -156,7 +158,9 @@ pub fn Sequence.first_difference(self, other: Sequence<T>) -> Search {
   :never
 }
 
-fn working_cycle_size(first: Size, second: Size, limit: Count) -> Count fails CycleTooLong {
+type CycleSize = Int where it >= 1
+
+fn working_cycle_size(first: Size, second: Size, limit: Count) -> CycleSize fails CycleTooLong {
   require first > 0, second > 0
   claim fails == not end_together_within(first, second, limit)
   claim if succeeds {

@@ -38,6 +38,7 @@ pub fn shortest_size<T: Equal>(cycle: [T]) -> Size {
 // Returns the smallest factor that's above 1, which is always a prime.
 fn smallest_factor(number: Size) -> Size {
   require number > 1
+  claim result > 1  // This is on its own so that `stet add` can see why shortest_size's loop ends.
   claim arithmetic.is_prime(result) and number % result == 0
 
   var factor: Size = 2

@@ -3,6 +3,10 @@
 
 pub module
 
+// These cover every call, including any that's added later, but not a caller's own closure.
+must not panic
+must terminate
+
 part combining, matching
 part proofs/reducing, proofs/comparing, proofs/combining, proofs/selecting, proofs/matching
 
@@ -125,6 +129,7 @@ pub fn Sequence.map<T, U: Equal + Copy + Owned, E>(
   self,
   convert: pure fn(T) -> U fails E,
 ) -> Sequence<U> fails E {
+  claim never panics
   claim if succeeds {
     every position: Position { identical(result.item(position), convert(@item(position))) }
   }

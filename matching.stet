@@ -32,6 +32,7 @@ TooFar is Shown {
 
 // Finds the items for which is_match is true, in one pass over the lead-in and the cycle.
 pub fn Sequence.matches<T, E>(self, is_match: pure fn(T) -> Bool fails E) -> Matches fails E {
+  claim never panics
   claim if succeeds {
     every position: Position { result.includes(position) == is_match(@item(position)) }
   }
@@ -46,6 +47,15 @@ pub fn Sequence.matches<T, E>(self, is_match: pure fn(T) -> Bool fails E) -> Mat
     invariant every seen in 0..position { is_listed(positions, seen) == is_match(@item(seen)) }
 
     if is_match(@at(position)) { positions.push(position) }
+  }
+
+  // This step is for `stet add`, which proves the claim for any closure at all.
+  prove every position: Position {
+    is_listed(positions, folded(@lead_in.size, @cycle.size, position)) == is_match(@item(position))
+  } by {
+    spec early = folded(@lead_in.size, @cycle.size, position)
+    prove identical(@item(early), @item(position))
+    prove is_listed(positions, early) == is_match(@item(early))
   }
 
   in_lead_in = positions.partition_point(position => position < @lead_in.size)
@@ -121,8 +131,15 @@ pub spec data AnyPosition { position: Int }
 
 // Whether there's a match at this position.
 pub spec fn Matches.includes(self, position: Int) -> Bool {
-  if position < @lead_in_size { return is_listed(@positions, position) }
-  is_listed(@positions, @lead_in_size + (position - @lead_in_size) % @cycle_size)
+  is_listed(@positions, folded(@lead_in_size, @cycle_size, position))
+}
+
+// The position in the lead-in or the first turn of the cycle that this one repeats.
+spec fn folded(lead_in_size: Int, cycle_size: Int, position: Int) -> Int {
+  require cycle_size > 0
+
+  if position < lead_in_size { return position }
+  lead_in_size + (position - lead_in_size) % cycle_size
 }
 
 spec fn is_listed(positions: [Size], position: Int) -> Bool {
