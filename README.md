@@ -49,7 +49,7 @@ Positions and matches are numbered from 0, and a range leaves out its end. Each 
 
 **Cost.** `at` takes constant time, and `count` and `nth` take a binary search. The calls that make a sequence take about as long as the descriptions that they read and build: under half a second for ten million flags.
 
-**Items** can be of any type that has `==` and can be copied and stored. Items that are `==` count as the same, so 0.0 may stand in for -0.0. A NaN isn't equal to itself, so sequences that hold one aren't reduced or compared usefully.
+**Items** can be of any type that has `==` and can be copied and stored. Items that are `==` count as the same, so 0.0 may stand in for -0.0. A NaN isn't equal to itself, so a sequence that holds one has the right items, but may not be the shortest, and differs even from itself. Use an optional for a missing number.
 
 ## What's proved
 - A new sequence has the items that it was given. Dropping, delaying, sampling, overriding, mapping, zipping and selecting give the right item at every position that an Int can hold.
