@@ -58,3 +58,26 @@ pub fn count_items(sequence: Sequence<Int>, wanted: Int, from: Position, to: Pos
 
   sequence.matches(item => item == wanted).count(from, to)
 }
+
+// Gives each call some items that own memory. The prover can't yet follow zip's pairs of these, so
+// zip_with stands in for it.
+pub fn use_owned_items(
+  names: List<Text>,
+  flags: Sequence<Bool>,
+  number: Step,
+  limit: Count,
+) -> Selection<List<Text>> {
+  crews = Sequence<List<Text>>.new([names], [[], names])
+  changed = crews.drop(number).sample(number).delay(number, [], limit).override(number, [], limit)
+  _ = changed.first_difference(crews)
+  _ = changed.matches(crew => crew.is_empty())
+  _ = changed.map(crew => Text(crew.first() else ""))
+  _ = changed.zip_with(flags, limit, (crew, flag) => if flag { copy crew } else { [] })
+  changed.select(flags, limit)
+}
+
+pub proof fn equal_means_same_lists(a: Sequence<List<Text>>, b: Sequence<List<Text>>) {
+  claim (a == b) == every position: Position { a.item(position) == b.item(position) }
+
+  if every position: Position { a.item(position) == b.item(position) } { endless.is_unique(a, b) }
+}
