@@ -85,9 +85,11 @@ pub fn Sequence.select(self, flags: Sequence<Bool>, max_cycle: Count) -> Selecti
   claim if fails { cost.memory() == 0 }
   claim if succeeds { (result is :endless(_)) == flags.cycle.has(true) }
   claim if succeeds and result is :endless(selected) {
-    every position: Position {
-      if flags.item(position) {
-        identical(selected.item(trues_before(flags, position)), @item(position))
+    // An item that's at a Position in the selection may have come from beyond the largest Int.
+    every far: AnyPosition {
+      if far.position >= 0 and flags.item(far.position) {
+        spec place = trues_before(flags, far.position)
+        if place <= Int.max_value() { identical(selected.item(place), @item(far.position)) }
       }
     }
   }
@@ -107,12 +109,12 @@ pub fn Sequence.select(self, flags: Sequence<Bool>, max_cycle: Count) -> Selecti
   lead_in = @flagged(flags, 0, u64(start))
   cycle = @flagged(flags, u64(start), u64(start) + u64(period))
   prove cycle.size > 0 by { some_flag_is_true(flags, start, period) }
-  prove every position: Position {
-    if flags.item(position) {
-      identical(item_of(lead_in, cycle, trues_before(flags, position)), @item(position))
+  prove every far: AnyPosition {
+    if far.position >= 0 and flags.item(far.position) {
+      identical(item_of(lead_in, cycle, trues_before(flags, far.position)), @item(far.position))
     }
   } by {
-    selected_item(lead_in, cycle, self, flags, start, period, position)
+    selected_item(lead_in, cycle, self, flags, start, period, far.position)
   }
 
   :endless(reduced(lead_in, cycle))

@@ -34,7 +34,11 @@ TooFar is Shown {
 pub fn Sequence.matches<T, E>(self, is_match: pure fn(T) -> Bool fails E) -> Matches fails E {
   claim never panics
   claim if succeeds {
-    every position: Position { result.includes(position) == is_match(@item(position)) }
+    every far: AnyPosition {
+      if far.position >= 0 {
+        result.includes(far.position) == is_match(@item(far.position))
+      }
+    }
   }
 
   var positions = List<Size>()
@@ -50,11 +54,14 @@ pub fn Sequence.matches<T, E>(self, is_match: pure fn(T) -> Bool fails E) -> Mat
   }
 
   // This step is for `stet add`, which proves the claim for any closure at all.
-  prove every position: Position {
-    is_listed(positions, folded(@lead_in.size, @cycle.size, position)) == is_match(@item(position))
+  prove every far: AnyPosition {
+    if far.position >= 0 {
+      is_listed(positions, folded(@lead_in.size, @cycle.size, far.position))
+        == is_match(@item(far.position))
+    }
   } by {
-    spec early = folded(@lead_in.size, @cycle.size, position)
-    prove identical(@item(early), @item(position))
+    spec early = folded(@lead_in.size, @cycle.size, far.position)
+    prove identical(@item(early), @item(far.position))
     prove is_listed(positions, early) == is_match(@item(early))
   }
 

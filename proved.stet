@@ -1,6 +1,6 @@
 // This file is only here for its proofs. Generic code is proved for the types and closures that
 // it's given, so these functions give it some.
-import ./endless { Count, Position, Search, Selection, Sequence, Step }
+import ./endless { AnyPosition, Count, Position, Search, Selection, Sequence, Step }
 
 pub data Description { lead_in: List<Int>, cycle: List<Int> }
 
@@ -57,6 +57,37 @@ pub fn count_items(sequence: Sequence<Int>, wanted: Int, from: Position, to: Pos
   claim result == range_list(from, to).count(position => sequence.item(position) == wanted)
 
   sequence.matches(item => item == wanted).count(from, to)
+}
+
+// Whether the item is at this position, and exactly n times in from..position.
+pub spec fn is_nth_item(
+  sequence: Sequence<Int>,
+  wanted: Int,
+  position: Int,
+  n: Int,
+  from: Int,
+) -> Bool {
+  require from >= 0
+
+  position >= from
+    and sequence.item(position) == wanted
+    and range_list(from, position).count(earlier => sequence.item(earlier) == wanted) == n
+}
+
+// Searching through Matches gives the same answer as walking along the sequence would.
+pub fn find_item(sequence: Sequence<Int>, wanted: Int, n: Count, from: Position) -> Search {
+  claim if succeeds and result is :at(found) { is_nth_item(sequence, wanted, found, n, from) }
+  claim if succeeds and result is :never {
+    every far: AnyPosition { not is_nth_item(sequence, wanted, far.position, n, from) }
+  }
+
+  claim if fails {
+    any far: AnyPosition {
+      far.position > Int.max_value() and is_nth_item(sequence, wanted, far.position, n, from)
+    }
+  }
+
+  sequence.matches(item => item == wanted).nth(n, from)
 }
 
 // Gives each call some items that own memory. The prover can't yet follow zip's pairs of these, so
