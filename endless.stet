@@ -199,6 +199,7 @@ pub fn Sequence.override_all(self, changes: Map<Position, T>, max_lead_in: Count
   // An item that's already in place needs no lead-in, however far along it is.
   var last = @lead_in.size - 1
   for position, item in changes {
+    // Only a real change moves last beyond the lead-in, so nothing else can cause a refusal.
     invariant last < @lead_in.size or (changes.get(last) is some(latest) and latest != @item(last))
     invariant every seen, wanted in changes {
       _rest.has(seen) or seen <= last or wanted == @item(seen)

@@ -59,10 +59,6 @@ pub fn Sequence.matches<T, E>(self, is_match: pure fn(T) -> Bool fails E) -> Mat
       is_listed(positions, folded(@lead_in.size, @cycle.size, far.position))
         == is_match(@item(far.position))
     }
-  } by {
-    spec early = folded(@lead_in.size, @cycle.size, far.position)
-    prove identical(@item(early), @item(far.position))
-    prove is_listed(positions, early) == is_match(@item(early))
   }
 
   in_lead_in = positions.partition_point(position => position < @lead_in.size)

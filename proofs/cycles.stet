@@ -54,8 +54,6 @@ proof fn overlap_decides<T: Exact>(cycle: [T], size: Int, shorter: Int) {
   claim identical(cycle[shorter..size], cycle[..size - shorter]) == has_period(cycle, shorter)
 
   if has_period(cycle, shorter) {
-    prove every index in 0..size - shorter { identical(cycle[index + shorter], cycle[index]) }
-
     prove identical(cycle[shorter..size], cycle[..size - shorter])
   } else if identical(cycle[shorter..size], cycle[..size - shorter]) {
     prove every index in 0..cycle.size {
@@ -100,7 +98,6 @@ proof fn prime_is_tried(size: Int, untried: Int, least: Int, prime: Int) {
   prove shorter == rest * whole and size == shorter * prime
   if shorter % least == 0 {
     spec less = shorter / least
-    multiply_both_sides(shorter, least * less, prime)
     arithmetic.product_divides(least, less * prime)
     arithmetic.product_divides(prime, less * spare)
   } else {
