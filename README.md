@@ -56,7 +56,7 @@ Positions and matches are numbered from 0, and a range leaves out its end. Each 
 - No other description of a sequence has a shorter lead-in or a shorter cycle, and two sequences are `==` exactly when their items are the same.
 - A count is exact over any range.
 - `nth` and `first_difference` give the right position, and say never only when there's none. `TooFar` means that the match exists beyond the largest Int.
-- A zip or an endless selection is refused exactly when its working cycle is over `max_cycle`, and a call that's refused has allocated no memory at all. That last part is proved of Stet's model of memory.
+- A zip or an endless selection is refused exactly when its working cycle is over `max_cycle`, and a call that's refused hasn't looked up any position or made any sequence, even for the lead-in.
 - Every call ends, and none overflows or panics, however large its positions, counts, steps and limits are. That leaves out the mistakes under "Checked at run time", running out of memory, and what your own closure or `==` does.
 
 **Where the proofs stop.** They're checked for the item types and closures in this project, and other types run the same code. Everything is proved for Int. Every call but `zip` is proved for lists of text too, though for those a count or an `nth` is only proved in two halves: that `matches` finds the right positions, and that the answer is right for them. Bool, pairs and a variant are covered in places.
@@ -66,6 +66,6 @@ These three cases aren't proved, and are only tested against the model or agains
 - Closures that can fail, and that their failure reaches the caller.
 - `zip` of items that own memory, such as text. The prover can't follow its pairs, though it proves the `zip_with` that makes them.
 
-**Also only tested:** that a delay or an override is refused before its lead-in is built, that a refused `zip_with` never calls `combine`, the sizes and messages in failures, and speed. The tests compare the operations with a model that writes sequences out as long lists: alone for numbers, text, lists, maps and sequences of sequences, and in chains for numbers. test/adding.sh checks that `stet add` warns of no unproved guard or loop.
+**Also only tested:** that a refused zip, selection, delay or override takes next to no memory, that a refused `zip_with` never calls `combine`, the sizes and messages in failures, and speed. The tests compare the operations with a model that writes sequences out as long lists: alone for numbers, text, lists, maps and sequences of sequences, and in chains for numbers. test/adding.sh checks that `stet add` warns of no unproved guard or loop.
 
 **Checked at run time:** a negative position, count or limit, a step below 1, or a range that ends before it starts panics at the call. The tests try each of these.

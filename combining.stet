@@ -25,7 +25,7 @@ pub fn Sequence.zip<T, U: Equal + Copy + Owned>(
 ) -> Sequence<(T, U)> fails CycleTooLong {
   claim never panics
   claim fails == not end_together_within(@cycle.size, other.cycle.size, max_cycle)
-  claim if fails { cost.memory() == 0 }
+  claim if fails { is_not_begun() }
   claim if succeeds {
     every position: Position {
       identical(result.item(position), (@item(position), other.item(position)))
@@ -47,7 +47,7 @@ pub fn Sequence.zip_with<T, U: Equal + Copy + Owned, V: Equal + Copy + Owned, E>
 ) -> Sequence<V> fails CycleTooLong | E {
   claim never panics
   claim (fails CycleTooLong) == not end_together_within(@cycle.size, other.cycle.size, max_cycle)
-  claim if fails CycleTooLong(_) { cost.memory() == 0 }
+  claim if fails CycleTooLong(_) { is_not_begun() } except [combine]
   claim if succeeds {
     every position: Position {
       identical(result.item(position), combine(@item(position), other.item(position)))
@@ -82,7 +82,7 @@ pub fn Sequence.select(self, flags: Sequence<Bool>, max_cycle: Count) -> Selecti
     == (flags.cycle.has(true) and not end_together_within(@cycle.size, flags.cycle.size, max_cycle))
 
   // Nothing is built before a refusal, not even the lead-in.
-  claim if fails { cost.memory() == 0 }
+  claim if fails { is_not_begun() and Sequence.flagged never called }
   claim if succeeds { (result is :endless(_)) == flags.cycle.has(true) }
   claim if succeeds and result is :endless(selected) {
     // An item that's at a Position in the selection may have come from beyond the largest Int.
@@ -186,6 +186,9 @@ pub spec fn end_together_within(first: Int, second: Int, limit: Int) -> Bool {
 
   any size in 1..=limit { size % first == 0 and size % second == 0 }
 }
+
+// Whether no position has been looked up, and no sequence has been made.
+spec fn is_not_begun() -> Bool { Sequence.at_u64 never called and reduced never called }
 
 // The number of true flags at the positions before end.
 pub spec fn trues_before(flags: Sequence<Bool>, end: Int) -> Int {

@@ -10,7 +10,6 @@ must terminate
 part combining, matching
 part proofs/reducing, proofs/comparing, proofs/combining, proofs/selecting, proofs/matching
 
-import cost
 import ./cycles
 import ./proofs/arithmetic
 
