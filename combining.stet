@@ -54,12 +54,20 @@ pub fn Sequence.zip_with<T, U: Equal + Copy + Owned, V: Equal + Copy + Owned, E>
     }
   }
 
+  // `stet prove` calls this empty where combine can't fail. proved.stet has one that can.
+  claim if fails and not fails CycleTooLong(_) {
+    any far: AnyPosition {
+      far.position >= 0 and combine(@item(far.position), other.item(far.position)) fails
+    }
+  }
+
   period = working_cycle_size(@cycle.size, other.cycle.size, max_cycle)
   start = max(@lead_in.size, other.lead_in.size)
-  lead_in = List.filled_by(start, position => combine(@at(position), other.at(position)))
-  cycle = List.filled_by(period, index => combine(@at(start + index), other.at(start + index)))
+  lead_in = @combined(other, 0, start, combine)
+  cycle = @combined(other, start, period, combine)
   prove every position: Position {
-    identical(item_of(lead_in, cycle, position), combine(@item(position), other.item(position)))
+    combine(@item(position), other.item(position)) returns made
+      and identical(item_of(lead_in, cycle, position), made)
   } by {
     // Both sequences have the same item at the matching place of the first working cycle.
     if position >= start {
@@ -69,6 +77,31 @@ pub fn Sequence.zip_with<T, U: Equal + Copy + Owned, V: Equal + Copy + Owned, E>
   }
 
   reduced(lead_in, cycle)
+}
+
+// Returns what combine makes of the two items at count positions in a row. List.filled_by would do,
+// but its claims don't say what the items are if the closure can fail.
+fn Sequence.combined<T, U: Equal + Copy + Owned, V: Owned, E>(
+  self,
+  other: Sequence<U>,
+  from: Size,
+  count: Count,
+  combine: pure fn(T, U) -> V fails E,
+) -> List<V> fails E {
+  claim if succeeds { result.size == count }
+  claim if succeeds {
+    every index, item in result {
+      combine(@item(from + index), other.item(from + index)) returns made and identical(item, made)
+    }
+  }
+
+  var items = List<V>()
+  items.reserve(count)
+  for position in u64(from)..u64(from) + u64(count) {
+    items.push(combine(@at_u64(position), other.at_u64(position)))
+  }
+
+  items
 }
 
 // Returns the items at the positions where flags is true, in order.

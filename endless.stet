@@ -133,6 +133,11 @@ pub fn Sequence.map<T, U: Equal + Copy + Owned, E>(
     every position: Position { identical(result.item(position), convert(@item(position))) }
   }
 
+  // `stet prove` calls this empty where convert can't fail. proved.stet has one that can.
+  claim if fails {
+    any position: Position { convert(@item(position)) fails }
+  }
+
   reduced(@lead_in.map(convert), @cycle.map(convert))
 }
 

@@ -90,6 +90,19 @@ pub fn find_item(sequence: Sequence<Int>, wanted: Int, n: Count, from: Position)
   sequence.matches(item => item == wanted).nth(n, from)
 }
 
+pub data Negative {}
+
+fn is_even(number: Int) -> Bool {
+  if number < 0 { fail Negative {} }
+  number % 2 == 0
+}
+
+// Gives the calls a closure that can fail.
+pub fn use_failing_closures(a: Sequence<Int>, b: Sequence<Int>, limit: Count) -> Sequence<Bool> {
+  _ = a.map(item => is_even(item))
+  a.zip_with(b, limit, (x, y) => is_even(min(x, y)))
+}
+
 // Gives each call some items that own memory. The prover can't yet follow zip's pairs of these, so
 // zip_with stands in for it.
 pub fn use_owned_items(

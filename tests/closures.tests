@@ -20,7 +20,6 @@ fn is_one(item: Int) -> Bool {
   if item == 2 { fail Two {} } else { item == 1 }
 }
 
-// The proofs are only for closures that can't fail.
 test "a closure that can fail is tried on all the items and no others" (
   given: Description<Item>,
   other: Description<Item>,
