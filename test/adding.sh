@@ -24,4 +24,5 @@ fn main() {
 }
 END
 stet prove
-test "$(stet run)" = "[25, 50, 100, 50]"
+stet release
+test "$(out/main)" = "[25, 50, 100, 50]"
