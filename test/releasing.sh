@@ -1,0 +1,69 @@
+#!/bin/sh
+# Releases a program that makes every call, as a user would. The program has a claim and says
+# `must not panic`, so its release proves the package's guards, and the claims on its types, for the
+# program's own items. That has to work whatever their == does.
+#
+# The arguments are two items that differ. By default they're Readings, whose == isn't transitive.
+set -eu
+
+first=${1:-'Reading { level: 0.5 }'}
+second=${2:-'Reading { level: 1.0 }'}
+
+package=$PWD
+program=$(mktemp -d)
+trap 'rm -rf "$program"' EXIT
+cd "$program"
+stet new . tool empty > /dev/null
+stet add "$package" local/endless > report 2>&1 || { cat report; exit 1; }
+
+cat > src/main.stet <<END
+import local/endless { Position, Sequence }
+
+must not panic
+
+pub type Reading { level: F64 }
+
+Reading is Equal {
+  fn equals(self, other: Reading) -> Bool { (@level - other.level).abs() < 0.1 }
+}
+
+data Different {}
+
+fn either<T: Equal + Copy + Owned>(a: T, b: T) -> T {
+  if a != b { fail Different {} }
+  a
+}
+
+fn halved(count: Int) -> Int {
+  claim if count >= 0 { result <= count }
+
+  count / 2
+}
+
+fn use_every_call<T: Equal + Copy + Owned>(a: T, b: T) {
+  given = Sequence<T>.new([b], [a, b, b])
+  changes = Map<Position, T>.of_pairs([(1, a)])
+  edited = given.drop(1).sample(2).delay(1, b, 9).override(0, a, 9).override_all(changes, 9)
+  matches = edited.zip(Sequence.constant(a), 9).matches(pair => pair.0 == pair.1)
+  Console.print("{matches.count(0, 10)} {matches.nth(2)} {edited.first_difference(given.drop(1))}")
+
+  if edited.select(edited.map(item => item == a), 9) is :endless(only_a) {
+    same = only_a.map(item => either(item, a)).zip_with(only_a, 9, (x, y) => either(x, y))
+    found = same.matches(item => either(item, a) == same.at(7))
+    Console.print("{halved(found.count(0, 10))} {same.items(0, 3).size}")
+  }
+}
+
+fn main() {
+  use_every_call($first, $second)
+}
+END
+
+# A call that's added to the package has to be added above too.
+for call in $(sed -n 's/^pub fn [A-Za-z]*\.\([a-z_]*\).*/\1/p' "$package"/*.stet); do
+  grep -qF ".$call(" src/main.stet || { echo "use_every_call leaves out $call"; exit 1; }
+done
+
+stet release
+test "$(out/main)" = "4 at(4) at(1)
+5 3"
