@@ -10,18 +10,21 @@ import ./proofs/arithmetic
 // prime factor is tried once, which takes one pass over the items at most.
 pub fn shortest_size<T: Equal>(cycle: [T]) -> Size {
   require cycle.size > 0
-  claim result == least_period(cycle)
+  claim 0 < result <= cycle.size
+  claim if has_exact_equality<T>() { result == least_period(cycle) }
 
   spec least = least_period(cycle)
 
   var size = cycle.size, untried = cycle.size
   while untried > 1 {
+    invariant 0 < untried <= size <= cycle.size
+
     // Whatever still has to be divided out of size is a factor of untried.
-    invariant size <= cycle.size and is_reducible(size, untried, least)
+    invariant if has_exact_equality<T>() { is_reducible(size, untried, least) }
     decreases untried
 
     prime = smallest_factor(untried)
-    proof {
+    proof if has_exact_equality<T>() {
       prime_is_tried(size, untried, least, prime)
       periods_are_multiples(cycle, size / prime)
       overlap_decides(cycle, size, size / prime)
@@ -38,7 +41,9 @@ pub fn shortest_size<T: Equal>(cycle: [T]) -> Size {
 // Returns the smallest factor that's above 1, which is always a prime.
 fn smallest_factor(number: Size) -> Size {
   require number > 1
-  claim result > 1  // This is on its own so that `stet add` can see why shortest_size's loop ends.
+
+  // This is on its own so that `stet add` can see why shortest_size's loop ends.
+  claim 1 < result <= number
   claim arithmetic.is_prime(result) and number % result == 0
 
   var factor: Size = 2
@@ -51,6 +56,13 @@ fn smallest_factor(number: Size) -> Size {
 
   proof no_factor_is_left(number, factor)
   number
+}
+
+// Whether items are == just when they're identical. That isn't so of floats, Maps or Sets.
+pub spec fn has_exact_equality<T: Equal>() -> Bool {
+  every a: T {
+    every b: T { (a == b) == identical(a, b) }
+  }
 }
 
 // Whether moving this many places round the cycle always arrives at the same item.

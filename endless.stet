@@ -25,9 +25,13 @@ pub type Sequence<T: Equal + Copy + Owned> {
   pub readonly lead_in: List<T>,
   pub readonly cycle: List<T>,
 } where cycle.size > 0
-  claim cycles.least_period(@cycle) == @cycle.size
+  // An importer's release proves these for its own items, so they have to be provable for any T.
+  // So do the guards, and the steps in reduced and shortest_size.
+  claim if cycles.has_exact_equality<T>() { cycles.least_period(@cycle) == @cycle.size }
   // If these were the same, the cycle could start one position sooner.
-  claim @lead_in.size == 0 or not identical(@lead_in[@lead_in.size - 1], @cycle[@cycle.size - 1])
+  claim if cycles.has_exact_equality<T>() and @lead_in.size > 0 {
+    not identical(@lead_in[@lead_in.size - 1], @cycle[@cycle.size - 1])
+  }
 
 Sequence is Equal
 
@@ -256,26 +260,33 @@ fn reduced<T: Equal + Copy + Owned>(take lead_in: List<T>, take cycle: List<T>) 
   // sooner, from the item that the lead-in had there.
   var kept = lead_in.size, start: Size = 0
   while kept > 0 {
+    invariant kept <= lead_in.size and start < cycle.size
+
     // The part of the lead-in that has been given up is what the cycle has from start on.
-    invariant follows_cycle(lead_in, cycle, kept, start)
+    invariant if cycles.has_exact_equality<T>() { follows_cycle(lead_in, cycle, kept, start) }
     decreases kept
 
     previous = if start == 0 { cycle.size - 1 } else { start - 1 }
     if lead_in[kept - 1] != cycle[previous] { break }
-    proof follows_one_more(lead_in, cycle, kept, start, previous)
+    proof if cycles.has_exact_equality<T>() {
+      follows_one_more(lead_in, cycle, kept, start, previous)
+    }
+
     kept -= 1
     start = previous
   }
 
-  proof run_is_shortest(old cycle, cycle.size, start)
-  prove every position: Position {
-    identical(
-      item_of(lead_in[..kept], rotated(cycle, start), position),
-      item_of(lead_in, old cycle, position),
-    )
-  } by {
-    run_has_same_item(lead_in, old cycle, cycle.size, position)
-    sooner_has_same_item(lead_in, cycle, kept, start, position)
+  proof if cycles.has_exact_equality<T>() {
+    run_is_shortest(old cycle, cycle.size, start)
+    prove every position: Position {
+      identical(
+        item_of(lead_in[..kept], rotated(cycle, start), position),
+        item_of(lead_in, old cycle, position),
+      )
+    } by {
+      run_has_same_item(lead_in, old cycle, cycle.size, position)
+      sooner_has_same_item(lead_in, cycle, kept, start, position)
+    }
   }
 
   lead_in.truncate(kept)

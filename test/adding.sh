@@ -12,7 +12,7 @@ stet new . tool empty > /dev/null
 stet add "$package" local/endless > report 2>&1 || { cat report; exit 1; }
 if grep -Ei 'unproved|not proved|could panic|may not terminate' report; then exit 1; fi
 
-# The claims don't hold of floats, and a program that has no need of them mustn't be held to them.
+# Most claims don't hold of floats, and a program that has no need of them mustn't be held to them.
 # Nor may it be refused because its own closure could panic.
 cat > src/main.stet <<'END'
 import local/endless { Sequence }
