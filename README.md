@@ -63,7 +63,7 @@ Positions and matches are numbered from 0, and a range leaves out its end. Each 
 
 These three cases aren't proved, and are only tested against the model or against Ints. If your program needs the package's claims for one of them, as it may under `must not panic`, expect that proof to fail.
 - Items that can be `==` without being identical, or the other way round, such as floats, Maps and Sets.
-- A closure that can fail in `matches`, and that any closure's failure reaches the caller unchanged.
+- That a closure's failure reaches the caller unchanged.
 - `zip` of items that own memory, such as text. The prover can't follow its pairs, though it proves the `zip_with` that makes them.
 
 **Also only tested:** that a refused zip, selection, delay or override takes next to no memory, that a refused `zip_with` never calls `combine`, the sizes and messages in failures, and speed. The tests compare the operations with a model that writes sequences out as long lists: alone for numbers, text, lists, maps and sequences of sequences, and in chains for numbers. test/adding.sh checks that `stet add` warns of no unproved guard or loop.

@@ -41,6 +41,11 @@ pub fn Sequence.matches<T, E>(self, is_match: pure fn(T) -> Bool fails E) -> Mat
     }
   }
 
+  // `stet prove` calls this empty where is_match can't fail. proved.stet has one that can.
+  claim if fails {
+    any position: Position { is_match(@item(position)) fails }
+  }
+
   var positions = List<Size>()
   for position in 0..@lead_in.size + @cycle.size {
     invariant every later in 0..positions.size {
@@ -48,7 +53,9 @@ pub fn Sequence.matches<T, E>(self, is_match: pure fn(T) -> Bool fails E) -> Mat
         and every earlier in 0..later { positions[earlier] < positions[later] }
     }
 
-    invariant every seen in 0..position { is_listed(positions, seen) == is_match(@item(seen)) }
+    invariant every seen in 0..position {
+      is_match(@item(seen)) returns matched and is_listed(positions, seen) == matched
+    }
 
     if is_match(@at(position)) { positions.push(position) }
   }
@@ -56,8 +63,8 @@ pub fn Sequence.matches<T, E>(self, is_match: pure fn(T) -> Bool fails E) -> Mat
   // This step is for `stet add`, which proves the claim for any closure at all.
   prove every far: AnyPosition {
     if far.position >= 0 {
-      is_listed(positions, folded(@lead_in.size, @cycle.size, far.position))
-        == is_match(@item(far.position))
+      is_match(@item(far.position)) returns matched
+        and is_listed(positions, folded(@lead_in.size, @cycle.size, far.position)) == matched
     }
   }
 
