@@ -308,10 +308,12 @@ pub spec fn item_of<T: Exact>(lead_in: [T], cycle: [T], position: Int) -> T {
   cycle[(position - lead_in.size) % cycle.size]
 }
 
+// This repeats item_of, since the prover can't see that its result fits a T that's a pair of lists.
 pub spec fn Sequence.item(self, position: Int) -> T {
   require position >= 0
 
-  item_of(@lead_in, @cycle, position)
+  if position < @lead_in.size { return @lead_in[position] }
+  @cycle[(position - @lead_in.size) % @cycle.size]
 }
 
 // Whether this lead-in and cycle, which needn't be the shortest, give the sequence's items.

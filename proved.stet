@@ -104,8 +104,7 @@ pub fn use_failing_closures(a: Sequence<Int>, b: Sequence<Int>, limit: Count) ->
   a.zip_with(b, limit, (x, y) => is_even(min(x, y)))
 }
 
-// Gives each call some items that own memory. The prover can't yet follow zip's pairs of these, so
-// zip_with stands in for it.
+// Gives each call some items that own memory.
 pub fn use_owned_items(
   names: List<Text>,
   flags: Sequence<Bool>,
@@ -117,6 +116,7 @@ pub fn use_owned_items(
   _ = changed.first_difference(crews)
   _ = changed.matches(crew => crew.is_empty())
   _ = changed.map(crew => Text(crew.first() else ""))
+  _ = changed.zip(crews, limit)
   _ = changed.zip_with(flags, limit, (crew, flag) => if flag { copy crew } else { [] })
   changed.select(flags, limit)
 }
