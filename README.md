@@ -59,7 +59,7 @@ Positions and matches are numbered from 0, and a range leaves out its end. Each 
 - A zip or an endless selection is refused exactly when its working cycle is over `max_cycle`, and a call that's refused hasn't looked up any position or made any sequence, even for the lead-in.
 - Every call ends, and none overflows or panics, however large its positions, counts, steps and limits are. That leaves out the mistakes under "Checked at run time", running out of memory, and what your own closure or `==` does.
 
-**Where the proofs stop.** They're checked for the item types and closures in this project, and other types run the same code. Everything is proved for Int. Every call is proved for lists of text too, though for those a count or an `nth` is only proved in two halves: that `matches` finds the right positions, and that the answer is right for them. Bool, pairs and a variant are covered in places.
+**Where the proofs stop.** They're checked for the item types and closures in this project, and other types run the same code. Everything is proved for Int, and every call for lists of text too. Bool, pairs and a variant are covered in places.
 
 These two cases aren't proved, and are only tested against the model or against Ints. If your program needs the package's claims for one of them, as it may under `must not panic`, expect that proof to fail.
 - Items that can be `==` without being identical, or the other way round, such as floats, Maps and Sets.

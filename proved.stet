@@ -52,7 +52,12 @@ pub fn select(items: Sequence<Int>, flags: Sequence<Bool>, limit: Count) -> Sele
 }
 
 // Counting through Matches gives the same number as looking at each position would.
-pub fn count_items(sequence: Sequence<Int>, wanted: Int, from: Position, to: Position) -> Count {
+fn count_items<T: Equal + Copy + Owned>(
+  sequence: Sequence<T>,
+  wanted: T,
+  from: Position,
+  to: Position,
+) -> Count {
   require from <= to
   claim result == range_list(from, to).count(position => sequence.item(position) == wanted)
 
@@ -60,9 +65,9 @@ pub fn count_items(sequence: Sequence<Int>, wanted: Int, from: Position, to: Pos
 }
 
 // Whether the item is at this position, and exactly n times in from..position.
-pub spec fn is_nth_item(
-  sequence: Sequence<Int>,
-  wanted: Int,
+spec fn is_nth_item<T: Equal + Copy + Owned>(
+  sequence: Sequence<T>,
+  wanted: T,
   position: Int,
   n: Int,
   from: Int,
@@ -75,7 +80,12 @@ pub spec fn is_nth_item(
 }
 
 // Searching through Matches gives the same answer as walking along the sequence would.
-pub fn find_item(sequence: Sequence<Int>, wanted: Int, n: Count, from: Position) -> Search {
+fn find_item<T: Equal + Copy + Owned>(
+  sequence: Sequence<T>,
+  wanted: T,
+  n: Count,
+  from: Position,
+) -> Search {
   claim if succeeds and result is :at(found) { is_nth_item(sequence, wanted, found, n, from) }
   claim if succeeds and result is :never {
     every far: AnyPosition { not is_nth_item(sequence, wanted, far.position, n, from) }
@@ -88,6 +98,12 @@ pub fn find_item(sequence: Sequence<Int>, wanted: Int, n: Count, from: Position)
   }
 
   sequence.matches(item => item == wanted).nth(n, from)
+}
+
+// Has count_items and find_item proved for Int.
+pub fn search(sequence: Sequence<Int>, wanted: Int, to: Position, n: Count) -> Search {
+  _ = count_items(sequence, wanted, 0, to)
+  find_item(sequence, wanted, n, to)
 }
 
 pub data Negative {}
@@ -115,6 +131,8 @@ pub fn use_owned_items(
   changed = crews.drop(number).sample(number).delay(number, [], limit).override(number, [], limit)
   _ = changed.first_difference(crews)
   _ = changed.matches(crew => crew.is_empty())
+  _ = count_items(changed, names, 0, number)
+  _ = find_item(changed, names, number, limit)
   _ = changed.map(crew => Text(crew.first() else ""))
   _ = changed.zip(crews, limit)
   _ = changed.zip_with(flags, limit, (crew, flag) => if flag { copy crew } else { [] })
