@@ -47,9 +47,11 @@ Positions and matches are numbered from 0, and a range leaves out its end. Each 
 
 **Limits.** Zipping and selecting work through the least common multiple of the two cycles' sizes. If that's more than `max_cycle`, they fail with `CycleTooLong` before building anything. A lead-in is stored item by item, so a delay or an override that would take it past `max_lead_in` fails with `LeadInTooLong`. Choose limits that your memory can hold.
 
-**Cost.** `at` takes constant time, and `count` and `nth` take a binary search. The calls that make a sequence take about as long as the descriptions that they read and build: under half a second for ten million flags.
+**Closures** may fail, and the failure reaches the caller. If `combine` can itself fail with `CycleTooLong`, as when it zips, catch that inside it. Otherwise Stet refuses a `catch` on `zip_with`, which couldn't tell the two apart.
 
-**Items** can be of any type that has `==` and can be copied and stored. Items that are `==` count as the same, so 0.0 may stand in for -0.0. A NaN isn't equal to itself, so a sequence that holds one has the right items, but may not be the shortest, and differs even from itself. Use an optional for a missing number.
+**Cost.** `at` takes constant time, and `count` and `nth` take a binary search. The calls that make a sequence take about as long as the descriptions that they read and build, or the working cycle if they have one: under half a second for ten million flags. A release proves part of the package again for each of your item types, which takes up to half a minute the first time.
+
+**Items** can be of any type that has `==` and can be copied and stored. Items that are `==` count as the same, so 0.0 may stand in for -0.0, and a Set or a Map for one with the same contents in another order. If a type has its own `equals`, that has to be transitive: with "nearly equal", a slow ramp can be reduced to a constant. A NaN isn't equal to itself, so a sequence that holds one has the right items, but may not be the shortest, and differs even from itself. Use an optional for a missing number.
 
 ## What's proved
 - A new sequence has the items that it was given. Dropping, delaying, sampling, overriding, mapping, zipping and selecting give the right item at every position that an Int can hold.
@@ -57,14 +59,13 @@ Positions and matches are numbered from 0, and a range leaves out its end. Each 
 - A count is exact over any range.
 - `nth` and `first_difference` give the right position, and say never only when there's none. `TooFar` means that the match exists beyond the largest Int.
 - A zip or an endless selection is refused exactly when its working cycle is over `max_cycle`, and a call that's refused hasn't looked up any position or made any sequence, even for the lead-in.
+- `map`, `zip_with` and `matches` pass on a failure exactly when your closure fails at some position, unless the zip was refused first.
 - Every call ends, and none overflows or panics, however large its positions, counts, steps and limits are. That leaves out the mistakes under "Checked at run time", running out of memory, and what your own closure or `==` does.
 
 **Where the proofs stop.** They're checked for the item types and closures in this project, and other types run the same code. Everything is proved for Int, and every call for lists of text too. Bool, pairs and a variant are covered in places.
 
-These two cases aren't proved, and are only tested against the model or against Ints. If your program needs the package's claims for one of them, as it may under `must not panic`, expect that proof to fail.
-- Items that can be `==` without being identical, or the other way round, such as floats, Maps and Sets.
-- That a closure's failure reaches the caller unchanged.
+The answers are only tested for items that can be `==` without being identical, or the other way round, such as floats, Maps, Sets and types with their own `equals`. A program that has such items can be released, even under `must not panic`. But if one of its own claims relies on what items a call gives, expect that proof to fail.
 
-**Also only tested:** that a refused zip, selection, delay or override takes next to no memory, that a refused `zip_with` never calls `combine`, the sizes and messages in failures, and speed. The tests compare the operations with a model that writes sequences out as long lists: alone for numbers, text, lists, maps and sequences of sequences, and in chains for numbers. test/adding.sh checks that `stet add` warns of no unproved guard or loop.
+**Also only tested:** that a refused zip, selection, delay or override takes next to no memory, that a refused `zip_with` never calls `combine`, that a closure's failure arrives unchanged, the sizes and messages in failures, and speed. The tests compare the operations with a model that writes sequences out as long lists: alone for numbers, text, lists, maps and sequences of sequences, and in chains for numbers. test/adding.sh checks that `stet add` warns of no unproved guard or loop. test/releasing.sh releases a program whose items have their own `equals`, and slow/releasing_more.sh does that for floats, Sets, Maps and lists.
 
 **Checked at run time:** a negative position, count or limit, a step below 1, or a range that ends before it starts panics at the call. The tests try each of these.
