@@ -17,6 +17,7 @@ pub fn shortest_size<T: Equal>(cycle: [T]) -> Size {
 
   var size = cycle.size, untried = cycle.size
   while untried > 1 {
+    // This keeps the guards proved for items that the next invariant says nothing about.
     invariant 0 < untried <= size <= cycle.size
 
     // Whatever still has to be divided out of size is a factor of untried.

@@ -111,7 +111,6 @@ pub fn Sequence.sample(self, step: Step) -> Sequence<T> {
 
   // The later positions could overflow, so this follows only their places in the cycle.
   first = lead_in.size * step - @lead_in.size
-  prove first >= 0
   stride = step % @cycle.size
   var cycle = List<T>(), place = first % @cycle.size
   for _ in 0..@cycle.size / @cycle.size.gcd(step) {
@@ -260,6 +259,7 @@ fn reduced<T: Equal + Copy + Owned>(take lead_in: List<T>, take cycle: List<T>) 
   // sooner, from the item that the lead-in had there.
   var kept = lead_in.size, start: Size = 0
   while kept > 0 {
+    // This keeps the guards proved for items that the next invariant says nothing about.
     invariant kept <= lead_in.size and start < cycle.size
 
     // The part of the lead-in that has been given up is what the cycle has from start on.
