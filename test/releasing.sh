@@ -52,6 +52,9 @@ fn use_every_call<T: Equal + Copy + Owned>(a: T, b: T) {
     found = same.matches(item => either(item, a) == same.at(7))
     Console.print("{halved(found.count(0, 10))} {same.items(0, 3).size}")
   }
+
+  hours = given.amounts(item => if item == a { 12 } else { 1 })
+  Console.print("{hours.total(0, 10)}")
 }
 
 fn main() {
@@ -66,4 +69,5 @@ done
 
 stet release
 test "$(out/main)" = "4 at(4) at(1)
-5 3"
+5 3
+43"

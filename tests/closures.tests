@@ -10,6 +10,7 @@ test "a closure's own failure reaches the caller" {
   ones = Sequence.constant(1)
   expect texts.map(text => number(text)) fails NotANumber { text: "x" }
   expect texts.matches(text => number(text) > 1) fails NotANumber { text: "x" }
+  expect texts.amounts(text => number(text)) fails NotANumber { text: "x" }
   expect texts.zip_with(ones, 2, (text, one) => number(text) + one) fails NotANumber { text: "x" }
   expect texts.zip_with(ones, 1, (text, one) => number(text) + one) fails CycleTooLong { .. }
 }
@@ -28,7 +29,9 @@ test "a closure that can fail is tried on all the items and no others" (
   if items.has(2) {
     expect sequence.map(item => is_one(item)) fails Two {}
     expect sequence.matches(item => is_one(item)) fails Two {}
+    expect sequence.amounts(item => Int(is_one(item))) fails Two {}
   } else {
+    expect sequence.amounts(item => Int(is_one(item))).total(0, horizon) == items.sum()
     expect described(sequence.map(item => is_one(item))) == shortest(items.map(item => item == 1))
     expect sequence.matches(item => is_one(item)).count(0, horizon)
       == items.count(item => item == 1)

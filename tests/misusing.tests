@@ -1,5 +1,5 @@
 // A caller's mistake panics, so that it can't pass for an answer or for a refusal.
-import endless { CycleTooLong, Position, Sequence }
+import endless { Amounts, CycleTooLong, Position, Sequence }
 import runtime
 import sim
 import tasks { StopReport }
@@ -17,6 +17,7 @@ fn expect_least<E: Copy>(least: Int, call: concurrent fn(Int) fails E) fails E |
 }
 
 fn numbers() -> Sequence<Int> { Sequence.new([9], [1, 2]) }
+fn amounts() -> Amounts { numbers().amounts(number => number) }
 
 test "a negative position panics" {
   matches = numbers().matches(number => number == 1)
@@ -29,6 +30,7 @@ test "a negative position panics" {
 
   expect_least(0, from => { _ = matches.count(from, 3) })
   expect_least(0, from => { _ = matches.nth(0, from) })
+  expect_least(0, from => { _ = amounts().total(from, 3) })
 }
 
 test "a negative count panics" {
@@ -63,4 +65,5 @@ test "a step below 1 panics" {
 test "a range that ends before it starts panics" {
   expect_least(5, to => { _ = numbers().items(5, to) })
   expect_least(5, to => { _ = numbers().matches(number => number == 1).count(5, to) })
+  expect_least(5, to => { _ = amounts().total(5, to) })
 }

@@ -5,6 +5,19 @@ import endless { Sequence }
 // There are few items, so that a generated description can often be shortened.
 pub type Item = Int where 0 <= it <= 2
 
+// A cycle of these may gain, lose or break even, and its windows often tie.
+pub type Amount = Int where -3 <= it <= 3
+
+// Sums of these leave an Int's range, and often come back into it.
+pub table Extreme | amount: Int {
+  least           | Int.min_value()
+  minus_most      | -Int.max_value()
+  minus_one       | -1
+  zero            | 0
+  one             | 1
+  most            | Int.max_value()
+}
+
 pub data Description<T> { lead_in: List<T>, cycle: List<T> }
   where lead_in.size <= 5 and 1 <= cycle.size <= 6
 
@@ -21,6 +34,12 @@ pub fn Description.written_out<T: Copy>(self, count: Int = horizon) -> List<T> {
 pub fn Description.sequence<T: Equal + Copy + Owned>(self) -> Sequence<T> {
   Sequence.new(@lead_in, @cycle)
 }
+
+pub fn Description.map<T, U: Owned>(self, convert: fn(T) -> U) -> Description<U> {
+  Description { lead_in: @lead_in.map(convert), cycle: @cycle.map(convert) }
+}
+
+pub fn sum_of(amounts: [Int]) -> i128 { amounts.sum(amount => i128(amount)) }
 
 // Finds the shortest lead-in and cycle by trying each size in turn. The cycle has to have begun by
 // the middle of the list, and to come round at least twice after that.

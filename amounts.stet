@@ -1,0 +1,62 @@
+// Adds up what the items are worth, over ranges and windows of any size.
+
+part of endless
+
+// What each item of a sequence is worth. Keep one to ask it many questions.
+pub type Amounts {
+  // The total before each position, up to the end of the cycle's first turn. These may be too large
+  // for an Int even where the totals that are asked for aren't.
+  sums: List<i128>,
+  lead_in_size: Size,
+  cycle_size: Size,
+} where cycle_size > 0 and sums.size == lead_in_size + cycle_size + 1
+
+// The total that was asked for is above the largest Int, or below the smallest.
+pub data TotalTooLarge { total: i128 }
+
+TotalTooLarge is Shown {
+  fn text(self) -> Text { "a total of {@total} doesn't fit in an Int" }
+}
+
+// Finds what each item is worth, in one pass over the lead-in and the cycle.
+pub fn Sequence.amounts<T, E>(self, amount_of: pure fn(T) -> Int fails E) -> Amounts fails E {
+  size = @lead_in.size + @cycle.size
+  var sums = List<i128>()
+  sums.reserve(size + 1)
+  sums.push(0)
+  for position in 0..size { sums.push(sums[position] + amount_of(@at(position))) }
+
+  Amounts { sums, lead_in_size: @lead_in.size, cycle_size: @cycle.size }
+}
+
+// Returns the sum of the amounts at the positions in from..to, in constant time.
+pub fn Amounts.total(self, from: Position, to: Position) -> Int fails TotalTooLarge {
+  require from <= to
+
+  checked_total(@sum_from(u64(from), to - from))
+}
+
+// Returns the sum of count amounts in a row, which may begin or end beyond the largest Int.
+fn Amounts.sum_from(self, from: u64, count: Count) -> i128 {
+  // Moving back to the first turn keeps the end within a u64, and the sums within an i128.
+  start = from - @turns_before(from) * u64(@cycle_size)
+  @sum_before(start + u64(count)) - @sums[Int(start)]
+}
+
+fn Amounts.sum_before(self, end: u64) -> i128 {
+  turns = @turns_before(end)
+  i128(turns) * @per_turn() + @sums[Int(end - turns * u64(@cycle_size))]
+}
+
+// Returns the number of whole turns of the cycle that come before a position.
+fn Amounts.turns_before(self, position: u64) -> u64 {
+  start = u64(@lead_in_size)
+  if position < start { 0 } else { (position - start) / u64(@cycle_size) }
+}
+
+// Returns the total of one turn of the cycle.
+fn Amounts.per_turn(self) -> i128 { @sums[@lead_in_size + @cycle_size] - @sums[@lead_in_size] }
+
+fn checked_total(total: i128) -> Int fails TotalTooLarge {
+  Int.of(total) else fail TotalTooLarge { total }
+}
