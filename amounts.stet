@@ -36,6 +36,29 @@ pub fn Amounts.total(self, from: Position, to: Position) -> Int fails TotalTooLa
   checked_total(@sum_from(u64(from), to - from))
 }
 
+// Returns the first position at which the total since from, with that position's own amount, is at
+// least the target.
+pub fn Amounts.first_reaching(self, target: Int, from: Position = 0) -> Search fails TooFar {
+  // Once this many amounts are past, each turn of the cycle moves every total by the same gain.
+  opening = max(@lead_in_size - from, 0)
+  gain = @per_turn()
+
+  var peak = i128.min_value()
+  for offset in 0..opening + @cycle_size {
+    total = @sum_from(u64(from), offset + 1)
+    if total >= target { return :at(checked_position(i128(from) + offset)) }
+    if offset >= opening { peak = max(peak, total) }
+  }
+
+  if gain <= 0 { return :never }
+
+  // The peak decides which turn reaches the target, but an earlier place in that turn may do too.
+  turns = Int.of((target - peak - 1) / gain + 1) else fail TooFar {}
+  var offset = opening
+  while @sum_from(u64(from), offset + 1) + turns * gain < target { offset += 1 }
+  :at(checked_position(i128(turns) * @cycle_size + from + offset))
+}
+
 // Returns the sum of count amounts in a row, which may begin or end beyond the largest Int.
 fn Amounts.sum_from(self, from: u64, count: Count) -> i128 {
   // Moving back to the first turn keeps the end within a u64, and the sums within an i128.

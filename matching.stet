@@ -21,7 +21,8 @@ pub type Matches {
     position < @lead_in_size + @cycle_size and (index < @in_lead_in) == (position < @lead_in_size)
   }
 
-// The match that was asked for exists, but its position is too large for an Int.
+// The match, target, window or run that was asked for exists, but its position is too large for an
+// Int.
 pub data TooFar {}
 
 TooFar is Shown {
@@ -119,7 +120,13 @@ pub fn Matches.nth(self, n: Count, from: Position = 0) -> Search fails TooFar {
   index = @in_lead_in + Int((earlier - @in_lead_in) % per_turn)
   found = turns * @cycle_size + @positions[index]
   proof listed_match(self, index, turns)
-  :at(Int.of(found) else fail TooFar {})
+  :at(checked_position(found))
+}
+
+fn checked_position(position: i128) -> Position fails TooFar {
+  require position >= 0
+
+  Int.of(position) else fail TooFar {}
 }
 
 fn Matches.count_before(self, end: Position) -> Count {

@@ -1,4 +1,4 @@
-import endless { Amounts, Sequence, TotalTooLarge }
+import endless { Amounts, Search, Sequence, TooFar, TotalTooLarge }
 import ./model { Amount, Description, Extreme, sum_of }
 
 const most = Int.max_value()
@@ -46,4 +46,64 @@ fn expect_totals(given: Description<Int>) {
 test "totals agree with the model" (small: Description<Amount>, huge: Description<Extreme>) {
   expect_totals(small.map(amount => Int(amount)))
   expect_totals(huge.map(extreme => extreme.amount))
+}
+
+test "a target is reached with the amount at that position" {
+  expect ann().first_reaching(1000) == :at(164)
+
+  even = amounts([-5], [4, 3, -7])
+  expect even.first_reaching(-5) == :at(0)
+  expect even.first_reaching(0) == :at(2)
+  expect even.first_reaching(2) == :at(2)
+  expect even.first_reaching(3) == :never
+  expect even.first_reaching(7, from: 1) == :at(2)
+  expect amounts([-5], [4, 3, -6]).first_reaching(1_000_000_000_000) == :at(2_999_999_999_996)
+}
+
+test "a target counts as reached even if the total then falls back" {
+  falling = amounts([], [4, 3, -8])
+  expect falling.first_reaching(7) == :at(1)
+  expect falling.first_reaching(8) == :never
+}
+
+test "a peak in the lead-in doesn't come round again" {
+  expect amounts([9, -100], [1]).first_reaching(10) == :at(102)
+}
+
+test "a target beyond the largest position isn't mistaken for never" {
+  expect amounts([], [1, 0, 0]).first_reaching(most) fails TooFar {}
+  expect amounts([0], [1]).first_reaching(most) == :at(most)
+  expect amounts([0, 0], [1]).first_reaching(most) fails TooFar {}
+  expect amounts([least, least, least], [1, 0]).first_reaching(most) fails TooFar {}
+  expect amounts([], [1]).first_reaching(1, from: most) == :at(most)
+  expect amounts([], [1]).first_reaching(2, from: most) fails TooFar {}
+  expect amounts([], [1, -1]).first_reaching(0, from: most) fails TooFar {}
+  expect amounts([], [1, -1]).first_reaching(1, from: most) == :never
+}
+
+test "a total that's too large doesn't stop a target from being reached" {
+  expect amounts([most - 1], [most]).first_reaching(most) == :at(1)
+  expect amounts([least, least, least], [most]).first_reaching(0) == :at(6)
+  expect amounts([], [least]).first_reaching(least) == :at(0)
+}
+
+fn reaching_by_walking(items: [Int], target: Int, from: Int) -> Search {
+  var total = 0
+  for position in from..items.size {
+    total += items[position]
+    if total >= target { return :at(position) }
+  }
+
+  :never
+}
+
+test "targets agree with the model" (given: Description<Amount>) {
+  // A cycle that gains anything makes up for the worst lead-in, and gets to 20, within the list.
+  plain = given.map(amount => Int(amount))
+  (worth, items) = (amounts(plain.lead_in, plain.cycle), plain.written_out())
+  for from in 0..=12 {
+    for target in -20..=20 {
+      expect worth.first_reaching(target, from) == reaching_by_walking(items, target, from)
+    }
+  }
 }

@@ -31,6 +31,7 @@ test "a negative position panics" {
   expect_least(0, from => { _ = matches.count(from, 3) })
   expect_least(0, from => { _ = matches.nth(0, from) })
   expect_least(0, from => { _ = amounts().total(from, 3) })
+  expect_least(0, from => { _ = amounts().first_reaching(5, from) })
 }
 
 test "a negative count panics" {
