@@ -59,6 +59,21 @@ pub fn Amounts.first_reaching(self, target: Int, from: Position = 0) -> Search f
   :at(checked_position(i128(turns) * @cycle_size + from + offset))
 }
 
+// Returns the sequence whose item at each position is the total of the window that begins there.
+//
+// It needs no limit, since its description is never longer than the one that the amounts came from.
+pub fn Amounts.rolling_totals(self, width: Length) -> Sequence<Int> fails TotalTooLarge {
+  lead_in = @window_totals(width, 0, @lead_in_size)
+  cycle = @window_totals(width, @lead_in_size, @cycle_size)
+  reduced(lead_in, cycle)
+}
+
+// Returns the totals of count windows in a row.
+fn Amounts.window_totals(self, width: Length, from: Size, count: Size) -> List<Int>
+    fails TotalTooLarge {
+  List.filled_by(count, index => checked_total(@sum_from(u64(from + index), width)))
+}
+
 // Returns the sum of count amounts in a row, which may begin or end beyond the largest Int.
 fn Amounts.sum_from(self, from: u64, count: Count) -> i128 {
   // Moving back to the first turn keeps the end within a u64, and the sums within an i128.

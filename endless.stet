@@ -19,6 +19,9 @@ pub type Position = Int where it >= 0
 pub type Count = Int where it >= 0
 pub type Step = Int where it >= 1
 
+// The number of positions in a window or a run.
+pub type Length = Int where it >= 1
+
 // The items of lead_in, and then those of cycle again and again. Both are always as short as they
 // can be, so two sequences are == exactly when they have the same item at every position.
 pub type Sequence<T: Equal + Copy + Owned> {

@@ -54,7 +54,7 @@ fn use_every_call<T: Equal + Copy + Owned>(a: T, b: T) {
   }
 
   hours = given.amounts(item => if item == a { 12 } else { 1 })
-  Console.print("{hours.total(0, 10)} {hours.first_reaching(40)}")
+  Console.print("{hours.total(0, 10)} {hours.first_reaching(40)} {hours.rolling_totals(2).cycle}")
 }
 
 fn main() {
@@ -70,4 +70,4 @@ done
 stet release
 test "$(out/main)" = "4 at(4) at(1)
 5 3
-43 at(7)"
+43 at(7) [13, 13, 2]"

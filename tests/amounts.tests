@@ -1,5 +1,5 @@
 import endless { Amounts, Search, Sequence, TooFar, TotalTooLarge }
-import ./model { Amount, Description, Extreme, sum_of }
+import ./model { Amount, Description, Extreme, described, shortest, sum_of }
 
 const most = Int.max_value()
 const least = Int.min_value()
@@ -106,4 +106,54 @@ test "targets agree with the model" (given: Description<Amount>) {
       expect worth.first_reaching(target, from) == reaching_by_walking(items, target, from)
     }
   }
+}
+
+test "rolling totals can be searched for a window that's over a cap" {
+  weeks = ann().rolling_totals(7)
+  expect described(weeks) == ([72, 64, 56], [48, 36, 36, 36, 36, 48, 48, 48])
+
+  too_long = weeks.matches(hours => hours > 48)
+  expect too_long.nth(0) == :at(0)
+  expect too_long.nth(0, from: 3) == :never
+}
+
+test "rolling totals have the shortest description" {
+  expect described(amounts([5], [1, 0, 0]).rolling_totals(3)) == ([6], [1])
+  expect amounts([], [1, 0, 0]).rolling_totals(3_000_000_000_000_000_000)
+    == Sequence.constant(1_000_000_000_000_000_000)
+  expect described(amounts([0], [1]).rolling_totals(most)) == ([most - 1], [most])
+}
+
+test "rolling totals fail only if one of their items doesn't fit" {
+  swings = amounts([], [most, most, -most, -most])
+  expect swings.rolling_totals(2) fails TotalTooLarge { .. }
+  expect swings.rolling_totals(4) == Sequence.constant(0)
+  expect amounts([most, 1], [0]).rolling_totals(2) fails TotalTooLarge { .. }
+}
+
+// The totals of the first 60 windows, which cover several turns of any Description's cycle.
+fn windows_by_adding(given: Description<Int>, width: Int) -> List<i128> {
+  items = given.written_out()
+  List.filled_by(60, position => sum_of(items[position..position + width]))
+}
+
+fn expect_rolling_totals(given: Description<Int>) {
+  worth = amounts(given.lead_in, given.cycle)
+  for width in 1..=20 {
+    exact = windows_by_adding(given, width)
+    totals = exact.filter_map(total => Int.of(total))
+    if totals.size == exact.size {
+      expect described(worth.rolling_totals(width)) == shortest(totals)
+    } else {
+      expect worth.rolling_totals(width) fails TotalTooLarge { total } and exact.has(total)
+    }
+  }
+}
+
+test "rolling totals agree with the model" (
+  small: Description<Amount>,
+  huge: Description<Extreme>,
+) {
+  expect_rolling_totals(small.map(amount => Int(amount)))
+  expect_rolling_totals(huge.map(extreme => extreme.amount))
 }

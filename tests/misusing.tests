@@ -63,6 +63,10 @@ test "a step below 1 panics" {
   expect_least(1, step => { _ = numbers().sample(step) })
 }
 
+test "a width below 1 panics" {
+  expect_least(1, width => { _ = amounts().rolling_totals(width) })
+}
+
 test "a range that ends before it starts panics" {
   expect_least(5, to => { _ = numbers().items(5, to) })
   expect_least(5, to => { _ = numbers().matches(number => number == 1).count(5, to) })
