@@ -11,6 +11,9 @@ pub type Amounts {
   cycle_size: Size,
 } where cycle_size > 0 and sums.size == lead_in_size + cycle_size + 1
 
+// Where a window begins, and the sum of its amounts.
+pub data Window { position: Position, total: Int }
+
 // The total that was asked for is above the largest Int, or below the smallest.
 pub data TotalTooLarge { total: i128 }
 
@@ -72,6 +75,43 @@ pub fn Amounts.rolling_totals(self, width: Length) -> Sequence<Int> fails TotalT
 fn Amounts.window_totals(self, width: Length, from: Size, count: Size) -> List<Int>
     fails TotalTooLarge {
   List.filled_by(count, index => checked_total(@sum_from(u64(from + index), width)))
+}
+
+// Returns the earliest of the windows that have the greatest total, from a position on.
+pub fn Amounts.heaviest_window(self, width: Length, from: Position = 0) -> Window
+    fails TotalTooLarge | TooFar {
+  @best_window(:heaviest, width, from)
+}
+
+// Returns the earliest of the windows that have the least total, from a position on.
+pub fn Amounts.lightest_window(self, width: Length, from: Position = 0) -> Window
+    fails TotalTooLarge | TooFar {
+  @best_window(:lightest, width, from)
+}
+
+type Wanted = heaviest | lightest
+
+fn Amounts.best_window(self, wanted: Wanted, width: Length, from: Position) -> Window
+    fails TotalTooLarge | TooFar {
+  // After the lead-in and one more turn of the cycle, each window repeats an earlier one.
+  end = u64(max(from, @lead_in_size)) + u64(@cycle_size)
+  var best = u64(from), best_total = @sum_from(u64(from), width)
+  for position in u64(from) + 1..end {
+    total = @sum_from(position, width)
+    is_better = match wanted {
+      :heaviest => total > best_total
+      :lightest => total < best_total
+    }
+
+    if is_better {
+      best = position
+      best_total = total
+    }
+  }
+
+  // If neither fits, it's the total's failure that the caller gets.
+  total = checked_total(best_total)
+  Window { position: checked_position(best), total }
 }
 
 // Returns the sum of count amounts in a row, which may begin or end beyond the largest Int.

@@ -55,6 +55,7 @@ fn use_every_call<T: Equal + Copy + Owned>(a: T, b: T) {
 
   hours = given.amounts(item => if item == a { 12 } else { 1 })
   Console.print("{hours.total(0, 10)} {hours.first_reaching(40)} {hours.rolling_totals(2).cycle}")
+  Console.print("{hours.heaviest_window(2).total} {hours.lightest_window(2).position}")
 }
 
 fn main() {
@@ -70,4 +71,5 @@ done
 stet release
 test "$(out/main)" = "4 at(4) at(1)
 5 3
-43 at(7) [13, 13, 2]"
+43 at(7) [13, 13, 2]
+13 2"

@@ -1,5 +1,5 @@
-import endless { Amounts, Search, Sequence, TooFar, TotalTooLarge }
-import ./model { Amount, Description, Extreme, described, shortest, sum_of }
+import endless { Amounts, Search, Sequence, TooFar, TotalTooLarge, Window }
+import ./model { Amount, Description, Extreme, described, shortest, starts, sum_of }
 
 const most = Int.max_value()
 const least = Int.min_value()
@@ -156,4 +156,67 @@ test "rolling totals agree with the model" (
 ) {
   expect_rolling_totals(small.map(amount => Int(amount)))
   expect_rolling_totals(huge.map(extreme => extreme.amount))
+}
+
+test "the earliest of the heaviest or lightest windows is given" {
+  expect ann().heaviest_window(7) == Window { position: 0, total: 72 }
+  expect ann().heaviest_window(7, from: 3) == Window { position: 3, total: 48 }
+  expect ann().lightest_window(7) == Window { position: 4, total: 36 }
+  expect ann().heaviest_window(119) == Window { position: 0, total: 744 }
+}
+
+test "only the chosen window's total has to fit" {
+  debts = amounts([], [-most, -most, 1, 1])
+  expect debts.heaviest_window(2) == Window { position: 2, total: 2 }
+  expect debts.lightest_window(2) fails TotalTooLarge { .. }
+}
+
+test "a window may end beyond the largest position, but not begin there" {
+  odd = amounts([], [0, 1])
+  expect odd.heaviest_window(most, from: most) == Window { position: most, total: most / 2 + 1 }
+  expect odd.lightest_window(most, from: most - 1) == Window { position: most - 1, total: most / 2 }
+  expect odd.lightest_window(most, from: most) fails TooFar {}
+  expect odd.heaviest_window(2, from: most) == Window { position: most, total: 1 }
+}
+
+test "a window that's both too large and too far fails as too large" {
+  expect amounts([], [most, 1]).heaviest_window(3, from: most) fails TotalTooLarge { .. }
+  expect amounts([], [least, -1]).lightest_window(3, from: most) fails TotalTooLarge { .. }
+  expect amounts([], [least]).lightest_window(most, from: most) fails TotalTooLarge { .. }
+}
+
+// Expects the first window that has this total, of those that begin at from, from + 1 and so on.
+fn expect_window(
+  totals: [i128],
+  from: Int,
+  best: i128?,
+  search: fn() -> Window fails TotalTooLarge | TooFar,
+) {
+  exact = best else never
+  offset = totals.find(exact) else never
+  match (Int.of(exact), from.checked_add(offset)) {
+    (none, _) => expect search() fails TotalTooLarge { total } and total == exact
+    (some(_), none) => expect search() fails TooFar {}
+    (some(total), some(position)) => expect search() == Window { position, total }
+  }
+}
+
+fn expect_windows(given: Description<Int>) {
+  worth = amounts(given.lead_in, given.cycle)
+  for width in 1..=14 {
+    exact = windows_by_adding(given, width)
+    for from in starts() {
+      totals = exact[given.nearby(from)..]
+      expect_window(totals, from, totals.max(), () => worth.heaviest_window(width, from))
+      expect_window(totals, from, totals.min(), () => worth.lightest_window(width, from))
+    }
+  }
+}
+
+test "the heaviest and lightest windows agree with the model" (
+  small: Description<Amount>,
+  huge: Description<Extreme>,
+) {
+  expect_windows(small.map(amount => Int(amount)))
+  expect_windows(huge.map(extreme => extreme.amount))
 }

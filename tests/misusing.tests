@@ -32,6 +32,8 @@ test "a negative position panics" {
   expect_least(0, from => { _ = matches.nth(0, from) })
   expect_least(0, from => { _ = amounts().total(from, 3) })
   expect_least(0, from => { _ = amounts().first_reaching(5, from) })
+  expect_least(0, from => { _ = amounts().heaviest_window(2, from) })
+  expect_least(0, from => { _ = amounts().lightest_window(2, from) })
 }
 
 test "a negative count panics" {
@@ -65,6 +67,8 @@ test "a step below 1 panics" {
 
 test "a width below 1 panics" {
   expect_least(1, width => { _ = amounts().rolling_totals(width) })
+  expect_least(1, width => { _ = amounts().heaviest_window(width) })
+  expect_least(1, width => { _ = amounts().lightest_window(width) })
 }
 
 test "a range that ends before it starts panics" {

@@ -39,6 +39,16 @@ pub fn Description.map<T, U: Owned>(self, convert: fn(T) -> U) -> Description<U>
   Description { lead_in: @lead_in.map(convert), cycle: @cycle.map(convert) }
 }
 
+// Where to start a search: in and after any lead-in, and within a turn of the largest position.
+pub fn starts() -> List<Int> {
+  List.filled_by(12, index => index) + List.filled_by(7, index => Int.max_value() - index)
+}
+
+// Returns a position in the written-out list from which the items are the same as from this one.
+pub fn Description.nearby(self, position: Int) -> Int {
+  if position < 20 { position } else { 20 + (position - 20) % @cycle.size }
+}
+
 pub fn sum_of(amounts: [Int]) -> i128 { amounts.sum(amount => i128(amount)) }
 
 // Finds the shortest lead-in and cycle by trying each size in turn. The cycle has to have begun by
