@@ -56,6 +56,9 @@ fn use_every_call<T: Equal + Copy + Owned>(a: T, b: T) {
   hours = given.amounts(item => if item == a { 12 } else { 1 })
   Console.print("{hours.total(0, 10)} {hours.first_reaching(40)} {hours.rolling_totals(2).cycle}")
   Console.print("{hours.heaviest_window(2).total} {hours.lightest_window(2).position}")
+
+  resting = given.matches(item => item == b)
+  Console.print("{resting.first_run(2)} {resting.longest_run() is some(:finite(2, 2))}")
 }
 
 fn main() {
@@ -72,4 +75,5 @@ stet release
 test "$(out/main)" = "4 at(4) at(1)
 5 3
 43 at(7) [13, 13, 2]
-13 2"
+13 2
+at(2) true"

@@ -30,6 +30,8 @@ test "a negative position panics" {
 
   expect_least(0, from => { _ = matches.count(from, 3) })
   expect_least(0, from => { _ = matches.nth(0, from) })
+  expect_least(0, from => { _ = matches.longest_run(from) })
+  expect_least(0, from => { _ = matches.first_run(1, from) })
   expect_least(0, from => { _ = amounts().total(from, 3) })
   expect_least(0, from => { _ = amounts().first_reaching(5, from) })
   expect_least(0, from => { _ = amounts().heaviest_window(2, from) })
@@ -65,7 +67,11 @@ test "a step below 1 panics" {
   expect_least(1, step => { _ = numbers().sample(step) })
 }
 
-test "a width below 1 panics" {
+test "a width or a length below 1 panics" {
+  expect_least(1, length => {
+    _ = numbers().matches(number => number == 1).first_run(length)
+  })
+
   expect_least(1, width => { _ = amounts().rolling_totals(width) })
   expect_least(1, width => { _ = amounts().heaviest_window(width) })
   expect_least(1, width => { _ = amounts().lightest_window(width) })
