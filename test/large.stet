@@ -1,5 +1,5 @@
 // Runs each operation on millions of items, where one that took quadratic time would never finish.
-import endless { Position, Sequence }
+import endless { Position, Sequence, Window }
 
 // Returns a sequence that's true at every multiple of period.
 fn pulse(period: Int) -> Sequence<Bool> {
@@ -43,5 +43,45 @@ fn main() {
     List.filled_by(1_000_000, index => index * 1_000_000_007).all(n => {
       matches.nth(n) is :at(position) and matches.count(0, position) == n and not both.at(position)
     })
+  })
+
+  check_amounts_and_runs()
+}
+
+fn check_amounts_and_runs() {
+  // The cycle is a single 0, and then ones.
+  size = 10_000_000
+  numbers = pulse(size).map(flag => Int(not flag))
+  most = Int.max_value()
+
+  ones = numbers.matches(number => number == 1)
+  check("longest_run", () => ones.longest_run() == :finite(1, size - 1))
+  check("first_run", () => ones.first_run(most, from: most) == :never)
+
+  check("amounts", () => numbers.amounts(number => number).total(0, size) == size - 1)
+  amounts = numbers.amounts(number => number)
+  check("heaviest_window", () => {
+    amounts.heaviest_window(15_000_000) == Window { position: 1, total: 14_999_999 }
+  })
+
+  check("lightest_window", () => {
+    amounts.lightest_window(15_000_000) == Window { position: 0, total: 14_999_998 }
+  })
+
+  turns = 100_000_000_000
+  check("a far and wide window", () => {
+    amounts.heaviest_window(turns * size + 1, from: turns * size)
+      == Window { position: turns * size + 1, total: turns * (size - 1) + 1 }
+  })
+
+  check("first_reaching", () => amounts.first_reaching(turns * (size - 1)) == :at(turns * size - 1))
+  check("rolling_totals", () => {
+    amounts.rolling_totals(turns * size) == Sequence.constant(turns * (size - 1))
+  })
+
+  check("a million totals", () => {
+    List
+      .filled_by(1_000_000, index => index * 1_000_000_007)
+      .all(to => { amounts.total(0, to) == to - to.ceil_div(size) })
   })
 }
