@@ -10,6 +10,8 @@ pub type Amounts {
   lead_in_size: Size,
   cycle_size: Size,
 } where cycle_size > 0 and sums.size == lead_in_size + cycle_size + 1
+  claim @sums[0] == 0
+  claim every position in 0..@sums.size - 1 { fits_int(@sums[position + 1] - @sums[position]) }
 
 // Where a window begins, and the sum of its amounts.
 pub data Window { position: Position, total: Int }
@@ -23,11 +25,43 @@ TotalTooLarge is Shown {
 
 // Finds what each item is worth, in one pass over the lead-in and the cycle.
 pub fn Sequence.amounts<T, E>(self, amount_of: pure fn(T) -> Int fails E) -> Amounts fails E {
+  claim never panics
+  claim if succeeds {
+    every far: AnyPosition {
+      if far.position >= 0 {
+        result.amount(far.position) == amount_of(@item(far.position))
+      }
+    }
+  }
+
+  // `stet prove` calls this empty where amount_of can't fail. proved.stet has one that can.
+  claim if fails {
+    any position: Position { amount_of(@item(position)) fails }
+  }
+
   size = @lead_in.size + @cycle.size
   var sums = List<i128>()
   sums.reserve(size + 1)
   sums.push(0)
-  for position in 0..size { sums.push(sums[position] + amount_of(@at(position))) }
+  for position in 0..size {
+    invariant sums.size == position + 1 and sums[0] == 0
+    invariant Int.min_value() * position <= sums[position] <= Int.max_value() * position
+    invariant every seen in 0..position { fits_int(sums[seen + 1] - sums[seen]) }
+    invariant every seen in 0..position {
+      amount_of(@item(seen)) returns amount and sums[seen + 1] - sums[seen] == amount
+    }
+
+    sums.push(sums[position] + amount_of(@at(position)))
+  }
+
+  prove every far: AnyPosition {
+    if far.position >= 0 {
+      spec place = folded(@lead_in.size, @cycle.size, far.position)
+      amount_of(@item(far.position)) returns amount and sums[place + 1] - sums[place] == amount
+    }
+  } by {
+    prove identical(@item(far.position), @item(folded(@lead_in.size, @cycle.size, far.position)))
+  }
 
   Amounts { sums, lead_in_size: @lead_in.size, cycle_size: @cycle.size }
 }
@@ -35,6 +69,9 @@ pub fn Sequence.amounts<T, E>(self, amount_of: pure fn(T) -> Int fails E) -> Amo
 // Returns the sum of the amounts at the positions in from..to, in constant time.
 pub fn Amounts.total(self, from: Position, to: Position) -> Int fails TotalTooLarge {
   require from <= to
+  claim never panics
+  claim fails == not fits_int(@total_between(from, to))
+  claim if succeeds { result == @total_between(from, to) }
 
   checked_total(@sum_from(u64(from), to - from))
 }
@@ -116,14 +153,27 @@ fn Amounts.best_window(self, wanted: Wanted, width: Length, from: Position) -> W
 
 // Returns the sum of count amounts in a row, which may begin or end beyond the largest Int.
 fn Amounts.sum_from(self, from: u64, count: Count) -> i128 {
+  claim result == @window(from, count)
+  claim Int.min_value() * count <= result <= Int.max_value() * count
+
   // Moving back to the first turn keeps the end within a u64, and the sums within an i128.
-  start = from - @turns_before(from) * u64(@cycle_size)
+  turns = @turns_before(from)
+  start = from - turns * u64(@cycle_size)
+  proof if turns > 0 { window_repeats(self, start, count, turns) }
+  proof total_is_listed(self, start)
+  proof total_is_difference(self, start, start + count)
   @sum_before(start + u64(count)) - @sums[Int(start)]
 }
 
 fn Amounts.sum_before(self, end: u64) -> i128 {
+  claim result == @total_before(end)
+
   turns = @turns_before(end)
-  i128(turns) * @per_turn() + @sums[Int(end - turns * u64(@cycle_size))]
+  rest = end - turns * u64(@cycle_size)
+  proof total_is_listed(self, rest)
+  proof if turns > 0 { total_multiplies(self, rest, turns) }
+  proof total_is_difference(self, rest, end)
+  i128(turns) * @per_turn() + @sums[Int(rest)]
 }
 
 // Returns the number of whole turns of the cycle that come before a position.
@@ -133,8 +183,41 @@ fn Amounts.turns_before(self, position: u64) -> u64 {
 }
 
 // Returns the total of one turn of the cycle.
-fn Amounts.per_turn(self) -> i128 { @sums[@lead_in_size + @cycle_size] - @sums[@lead_in_size] }
+fn Amounts.per_turn(self) -> i128 {
+  claim result == @gain()
+  claim Int.min_value() * @cycle_size <= result <= Int.max_value() * @cycle_size
+
+  proof total_repeats(self, @lead_in_size)
+  proof total_is_listed(self, @lead_in_size)
+  proof total_is_difference(self, @lead_in_size, @lead_in_size + @cycle_size)
+  @sums[@lead_in_size + @cycle_size] - @sums[@lead_in_size]
+}
 
 fn checked_total(total: i128) -> Int fails TotalTooLarge {
   Int.of(total) else fail TotalTooLarge { total }
+}
+
+// The claims above are written in terms of these definitions, which are never compiled.
+
+pub spec fn fits_int(number: Int) -> Bool { Int.min_value() <= number <= Int.max_value() }
+
+// What the item at this position is worth.
+pub spec fn Amounts.amount(self, position: Int) -> Int {
+  require position >= 0
+
+  place = folded(@lead_in_size, @cycle_size, position)
+  @sums[place + 1] - @sums[place]
+}
+
+pub spec fn Amounts.total_between(self, from: Int, to: Int) -> Int {
+  require from >= 0
+
+  range_list(from, to).sum(position => @amount(position))
+}
+
+// The total of the window that begins at this position.
+pub spec fn Amounts.window(self, position: Int, width: Int) -> Int {
+  require position >= 0
+
+  @total_between(position, position + width)
 }

@@ -117,6 +117,7 @@ fn is_even(number: Int) -> Bool {
 pub fn use_failing_closures(a: Sequence<Int>, b: Sequence<Int>, limit: Count) -> Sequence<Bool> {
   _ = a.map(item => is_even(item))
   _ = a.matches(item => is_even(item))
+  _ = a.amounts(item => Int(is_even(item)))
   a.zip_with(b, limit, (x, y) => is_even(min(x, y)))
 }
 

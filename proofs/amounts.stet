@@ -1,0 +1,71 @@
+// Why the sums up to the end of the cycle's first turn give every total.
+
+part of endless
+
+spec fn Amounts.total_before(self, end: Int) -> Int {
+  require end >= 0
+  claim Int.min_value() * end <= result <= Int.max_value() * end
+
+  if end == 0 { 0 } else { @total_before(end - 1) + @amount(end - 1) }
+}
+
+// What one turn of the cycle adds.
+spec fn Amounts.gain(self) -> Int { @sums[@lead_in_size + @cycle_size] - @sums[@lead_in_size] }
+
+proof fn total_is_difference(amounts: Amounts, from: Int, to: Int) {
+  require 0 <= from <= to
+  decreases to
+  claim amounts.total_between(from, to) == amounts.total_before(to) - amounts.total_before(from)
+  claim Int.min_value() * (to - from) <= amounts.total_between(from, to)
+  claim amounts.total_between(from, to) <= Int.max_value() * (to - from)
+
+  if from < to { total_is_difference(amounts, from, to - 1) }
+}
+
+proof fn total_is_listed(amounts: Amounts, end: Int) {
+  require 0 <= end <= amounts.lead_in_size + amounts.cycle_size
+  decreases end
+  claim amounts.total_before(end) == amounts.sums[end]
+
+  if end > 0 { total_is_listed(amounts, end - 1) }
+}
+
+proof fn total_repeats(amounts: Amounts, end: Int) {
+  require end >= amounts.lead_in_size
+  decreases end
+  claim amounts.total_before(end + amounts.cycle_size) == amounts.total_before(end) + amounts.gain()
+
+  if end == amounts.lead_in_size {
+    total_is_listed(amounts, end)
+    total_is_listed(amounts, end + amounts.cycle_size)
+  } else {
+    total_repeats(amounts, end - 1)
+  }
+}
+
+proof fn total_multiplies(amounts: Amounts, end: Int, turns: Int) {
+  require end >= amounts.lead_in_size, turns >= 0
+  decreases turns
+  claim turns * amounts.cycle_size >= 0
+  claim amounts.total_before(end + turns * amounts.cycle_size)
+    == amounts.total_before(end) + turns * amounts.gain()
+
+  if turns > 0 {
+    total_multiplies(amounts, end, turns - 1)
+    total_repeats(amounts, end + (turns - 1) * amounts.cycle_size)
+  }
+}
+
+// After the lead-in, a window has the same total whole turns later.
+proof fn window_repeats(amounts: Amounts, position: Int, width: Int, turns: Int) {
+  require position >= amounts.lead_in_size, width >= 0, turns >= 0
+  claim turns * amounts.cycle_size >= 0
+  claim amounts.window(position + turns * amounts.cycle_size, width)
+    == amounts.window(position, width)
+
+  spec later = position + turns * amounts.cycle_size
+  total_multiplies(amounts, position, turns)
+  total_multiplies(amounts, position + width, turns)
+  total_is_difference(amounts, position, position + width)
+  total_is_difference(amounts, later, later + width)
+}
