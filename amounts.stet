@@ -103,26 +103,92 @@ pub fn Amounts.first_reaching(self, target: Int, from: Position = 0) -> Search f
 //
 // It needs no limit, since its description is never longer than the one that the amounts came from.
 pub fn Amounts.rolling_totals(self, width: Length) -> Sequence<Int> fails TotalTooLarge {
+  claim never panics
+  claim if succeeds {
+    every position: Position { result.item(position) == @window(position, width) }
+  }
+
+  claim if fails {
+    any position: Position { not fits_int(@window(position, width)) }
+  }
+
   lead_in = @window_totals(width, 0, @lead_in_size)
   cycle = @window_totals(width, @lead_in_size, @cycle_size)
+  prove every position: Position {
+    item_of(lead_in, cycle, position) == @window(position, width)
+  } by {
+    window_folds(self, @lead_in_size, position, width)
+  }
+
   reduced(lead_in, cycle)
 }
 
 // Returns the totals of count windows in a row.
 fn Amounts.window_totals(self, width: Length, from: Size, count: Size) -> List<Int>
     fails TotalTooLarge {
-  List.filled_by(count, index => checked_total(@sum_from(u64(from + index), width)))
+  claim if succeeds { result.size == count }
+  claim if succeeds {
+    every index, total in result { total == @window(from + index, width) }
+  }
+
+  claim if fails {
+    any position: Position { not fits_int(@window(position, width)) }
+  }
+
+  var totals = List<Int>()
+  totals.reserve(count)
+  for position in from..from + count { totals.push(checked_total(@sum_from(u64(position), width))) }
+
+  totals
 }
 
 // Returns the earliest of the windows that have the greatest total, from a position on.
 pub fn Amounts.heaviest_window(self, width: Length, from: Position = 0) -> Window
     fails TotalTooLarge | TooFar {
+  claim never panics
+  claim if succeeds {
+    @is_heaviest(result.position, width, from) and result.total == @window(result.position, width)
+  }
+
+  claim if fails TotalTooLarge(_) {
+    any far: AnyPosition {
+      @is_heaviest(far.position, width, from) and not fits_int(@window(far.position, width))
+    }
+  }
+
+  claim if fails TooFar(_) {
+    any far: AnyPosition {
+      @is_heaviest(far.position, width, from)
+        and fits_int(@window(far.position, width))
+        and far.position > Int.max_value()
+    }
+  }
+
   @best_window(:heaviest, width, from)
 }
 
 // Returns the earliest of the windows that have the least total, from a position on.
 pub fn Amounts.lightest_window(self, width: Length, from: Position = 0) -> Window
     fails TotalTooLarge | TooFar {
+  claim never panics
+  claim if succeeds {
+    @is_lightest(result.position, width, from) and result.total == @window(result.position, width)
+  }
+
+  claim if fails TotalTooLarge(_) {
+    any far: AnyPosition {
+      @is_lightest(far.position, width, from) and not fits_int(@window(far.position, width))
+    }
+  }
+
+  claim if fails TooFar(_) {
+    any far: AnyPosition {
+      @is_lightest(far.position, width, from)
+        and fits_int(@window(far.position, width))
+        and far.position > Int.max_value()
+    }
+  }
+
   @best_window(:lightest, width, from)
 }
 
@@ -134,6 +200,9 @@ fn Amounts.best_window(self, wanted: Wanted, width: Length, from: Position) -> W
   end = u64(max(from, @lead_in_size)) + u64(@cycle_size)
   var best = u64(from), best_total = @sum_from(u64(from), width)
   for position in u64(from) + 1..end {
+    invariant from <= best < position and best_total == @window(best, width)
+    invariant every other in from..position { @is_preferred(wanted, best, other, width) }
+
     total = @sum_from(position, width)
     is_better = match wanted {
       :heaviest => total > best_total
@@ -145,6 +214,8 @@ fn Amounts.best_window(self, wanted: Wanted, width: Length, from: Position) -> W
       best_total = total
     }
   }
+
+  proof best_forever(self, wanted, best, width, from)
 
   // If neither fits, it's the total's failure that the caller gets.
   total = checked_total(best_total)
@@ -220,4 +291,28 @@ pub spec fn Amounts.window(self, position: Int, width: Int) -> Int {
   require position >= 0
 
   @total_between(position, position + width)
+}
+
+// Whether no window from the start on is heavier than this one, and each earlier one is lighter.
+pub spec fn Amounts.is_heaviest(self, position: Int, width: Int, from: Int) -> Bool {
+  require from >= 0
+
+  position >= from and every other: AnyPosition {
+    if other.position >= from {
+      spec (total, theirs) = (@window(position, width), @window(other.position, width))
+      total > theirs or (total == theirs and position <= other.position)
+    }
+  }
+}
+
+// Whether no window from the start on is lighter than this one, and each earlier one is heavier.
+pub spec fn Amounts.is_lightest(self, position: Int, width: Int, from: Int) -> Bool {
+  require from >= 0
+
+  position >= from and every other: AnyPosition {
+    if other.position >= from {
+      spec (total, theirs) = (@window(position, width), @window(other.position, width))
+      total < theirs or (total == theirs and position <= other.position)
+    }
+  }
 }

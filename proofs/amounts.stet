@@ -69,3 +69,44 @@ proof fn window_repeats(amounts: Amounts, position: Int, width: Int, turns: Int)
   total_is_difference(amounts, position, position + width)
   total_is_difference(amounts, later, later + width)
 }
+
+// A window has the same total as the one at its place in the turn that begins at start.
+proof fn window_folds(amounts: Amounts, start: Int, position: Int, width: Int) {
+  require start >= amounts.lead_in_size, position >= 0, width >= 0
+
+  spec place = folded(start, amounts.cycle_size, position)
+  claim 0 <= place <= position and amounts.window(place, width) == amounts.window(position, width)
+
+  if position >= start {
+    window_repeats(amounts, place, width, (position - start) / amounts.cycle_size)
+  }
+}
+
+// Whether the window at best is better than the other, or is as good and no later.
+spec fn Amounts.is_preferred(self, wanted: Wanted, best: Int, other: Int, width: Int) -> Bool {
+  require best >= 0, other >= 0
+
+  spec (total, theirs) = (@window(best, width), @window(other, width))
+  if total == theirs { best <= other } else { (wanted == :heaviest) == (total > theirs) }
+}
+
+// The best window up to one turn after the lead-in and the start is the best of all.
+proof fn best_forever(amounts: Amounts, wanted: Wanted, best: Int, width: Int, from: Int) {
+  spec start = max(from, amounts.lead_in_size)
+
+  require 0 <= from <= best, width >= 0
+  require every other in from..start + amounts.cycle_size {
+    amounts.is_preferred(wanted, best, other, width)
+  }
+
+  claim match wanted {
+    :heaviest => amounts.is_heaviest(best, width, from)
+    :lightest => amounts.is_lightest(best, width, from)
+  }
+
+  prove every other: AnyPosition {
+    if other.position >= from { amounts.is_preferred(wanted, best, other.position, width) }
+  } by {
+    window_folds(amounts, start, other.position, width)
+  }
+}
