@@ -79,24 +79,73 @@ pub fn Amounts.total(self, from: Position, to: Position) -> Int fails TotalTooLa
 // Returns the first position at which the total since from, with that position's own amount, is at
 // least the target.
 pub fn Amounts.first_reaching(self, target: Int, from: Position = 0) -> Search fails TooFar {
-  // Once this many amounts are past, each turn of the cycle moves every total by the same gain.
-  opening = max(@lead_in_size - from, 0)
-  gain = @per_turn()
-
-  var peak = i128.min_value()
-  for offset in 0..opening + @cycle_size {
-    total = @sum_from(u64(from), offset + 1)
-    if total >= target { return :at(checked_position(i128(from) + offset)) }
-    if offset >= opening { peak = max(peak, total) }
+  claim never panics
+  claim terminates
+  claim if succeeds and result is :at(found) { @is_first_reaching(found, target, from) }
+  claim if succeeds and result is :never {
+    every far: AnyPosition { not @reaches(far.position, target, from) }
   }
 
-  if gain <= 0 { return :never }
+  claim if fails {
+    any far: AnyPosition {
+      far.position > Int.max_value() and @is_first_reaching(far.position, target, from)
+    }
+  }
+
+  // From start on, each turn of the cycle moves every total by the same gain.
+  start = u64(max(from, @lead_in_size))
+  gain = @per_turn()
+
+  var peak = @sum_through(from, start)
+  spec var peak_position = start
+  for position in u64(from)..start + u64(@cycle_size) {
+    invariant every earlier in from..position { not @reaches(earlier, target, from) }
+    invariant every earlier in start..position { @total_between(from, earlier + 1) <= peak }
+    invariant start <= peak_position < start + @cycle_size
+    invariant peak == @total_between(from, peak_position + 1)
+
+    total = @sum_through(from, position)
+    if total >= target { return :at(checked_position(position)) }
+    if position >= start and total > peak {
+      peak = total
+      spec peak_position = position
+    }
+  }
+
+  if gain <= 0 {
+    prove every far: AnyPosition { not @reaches(far.position, target, from) } by {
+      never_reaches(self, target, from, far.position)
+    }
+
+    return :never
+  }
 
   // The peak decides which turn reaches the target, but an earlier place in that turn may do too.
-  turns = Int.of((target - peak - 1) / gain + 1) else fail TooFar {}
-  var offset = opening
-  while @sum_from(u64(from), offset + 1) + turns * gain < target { offset += 1 }
-  :at(checked_position(i128(turns) * @cycle_size + from + offset))
+  turns = (target - peak - 1) / gain + 1
+  prove turns > 0 and peak + (turns - 1) * gain < target <= peak + turns * gain
+  needed = target - turns * gain
+  var place = start
+  while @sum_through(from, place) < needed {
+    invariant start <= place <= peak_position
+    invariant every earlier in start..place { @total_between(from, earlier + 1) < needed }
+    decreases peak_position - place
+
+    place += 1
+  }
+
+  proof reaches_first(self, target, from, peak, turns, place)
+
+  // The position is at least the number of turns, and checking that keeps it within an i128.
+  :at(checked_position(i128(checked_position(turns)) * @cycle_size + place))
+}
+
+// Returns the sum of the amounts at the positions in from..=last.
+fn Amounts.sum_through(self, from: Position, last: u64) -> i128 {
+  require from <= last < from + @sums.size
+  claim result == @total_between(from, last + 1)
+  claim Int.min_value() * @sums.size <= result <= Int.max_value() * @sums.size
+
+  @sum_from(u64(from), Int(last - u64(from)) + 1)
 }
 
 // Returns the sequence whose item at each position is the total of the window that begins there.
@@ -291,6 +340,20 @@ pub spec fn Amounts.window(self, position: Int, width: Int) -> Int {
   require position >= 0
 
   @total_between(position, position + width)
+}
+
+// Whether the total since from, with this position's own amount, is at least the target.
+pub spec fn Amounts.reaches(self, position: Int, target: Int, from: Int) -> Bool {
+  require from >= 0
+
+  position >= from and @total_between(from, position + 1) >= target
+}
+
+pub spec fn Amounts.is_first_reaching(self, position: Int, target: Int, from: Int) -> Bool {
+  require from >= 0
+
+  @reaches(position, target, from)
+    and every earlier in from..position { not @reaches(earlier, target, from) }
 }
 
 // Whether no window from the start on is heavier than this one, and each earlier one is lighter.

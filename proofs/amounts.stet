@@ -110,3 +110,63 @@ proof fn best_forever(amounts: Amounts, wanted: Wanted, best: Int, width: Int, f
     window_folds(amounts, start, other.position, width)
   }
 }
+
+// After the lead-in, a running total grows by the same gain with each turn.
+proof fn total_grows(amounts: Amounts, from: Int, place: Int, turns: Int) {
+  require 0 <= from <= place, place >= amounts.lead_in_size, turns >= 0
+  claim turns * amounts.cycle_size >= 0
+  claim amounts.total_between(from, place + turns * amounts.cycle_size + 1)
+    == amounts.total_between(from, place + 1) + turns * amounts.gain()
+
+  total_multiplies(amounts, place + 1, turns)
+  total_is_difference(amounts, from, place + 1)
+  total_is_difference(amounts, from, place + turns * amounts.cycle_size + 1)
+}
+
+// If a turn gains nothing, a target that isn't reached by the end of the first one never is.
+proof fn never_reaches(amounts: Amounts, target: Int, from: Int, position: Int) {
+  spec (start, size) = (max(from, amounts.lead_in_size), amounts.cycle_size)
+
+  require from >= 0, amounts.gain() <= 0
+  require every early in from..start + size { not amounts.reaches(early, target, from) }
+
+  claim not amounts.reaches(position, target, from)
+
+  if position >= start {
+    spec (turns, place) = ((position - start) / size, start + (position - start) % size)
+    total_grows(amounts, from, place, turns)
+    prove not amounts.reaches(place, target, from)
+  }
+}
+
+// Earlier turns fall short even at their peak, and so do the earlier places in this turn.
+proof fn reaches_first(
+  amounts: Amounts,
+  target: Int,
+  from: Int,
+  peak: Int,
+  turns: Int,
+  place: Int,
+) {
+  spec (start, size) = (max(from, amounts.lead_in_size), amounts.cycle_size)
+  spec needed = target - turns * amounts.gain()
+
+  require from >= 0, amounts.gain() > 0, turns > 0, start <= place < start + size
+  require every early in from..start { not amounts.reaches(early, target, from) }
+  require every early in start..start + size { amounts.total_between(from, early + 1) <= peak }
+  require peak + (turns - 1) * amounts.gain() < target
+  require every early in start..place { amounts.total_between(from, early + 1) < needed }
+  require amounts.total_between(from, place + 1) >= needed
+
+  claim turns * size >= turns and amounts.is_first_reaching(turns * size + place, target, from)
+
+  total_grows(amounts, from, place, turns)
+  prove every earlier in start..turns * size + place {
+    not amounts.reaches(earlier, target, from)
+  } by {
+    spec (fewer, other) = ((earlier - start) / size, start + (earlier - start) % size)
+    total_grows(amounts, from, other, fewer)
+    prove fewer < turns or (fewer == turns and other < place)
+    prove if fewer < turns { fewer * amounts.gain() <= (turns - 1) * amounts.gain() }
+  }
+}
