@@ -9,7 +9,7 @@ must terminate
 
 part combining, matching, runs, amounts
 part proofs/reducing, proofs/comparing, proofs/combining, proofs/selecting, proofs/matching
-part proofs/amounts
+part proofs/runs, proofs/amounts
 
 import ./cycles
 import ./proofs/arithmetic
