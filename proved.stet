@@ -1,6 +1,6 @@
 // This file is only here for its proofs. Generic code is proved for the types and closures that
 // it's given, so these functions give it some.
-import ./endless { AnyPosition, Count, Position, Search, Selection, Sequence, Step }
+import ./endless { AnyPosition, Count, Length, Position, Search, Selection, Sequence, Step }
 
 pub data Description { lead_in: List<Int>, cycle: List<Int> }
 
@@ -106,6 +106,44 @@ pub fn search(sequence: Sequence<Int>, wanted: Int, to: Position, n: Count) -> S
   find_item(sequence, wanted, n, to)
 }
 
+// The hours at the positions in from..to, added up one by one.
+spec fn hours_between(hours: Sequence<Int>, from: Int, to: Int) -> Int {
+  require from >= 0
+
+  range_list(from, to).sum(position => hours.item(position))
+}
+
+// Totalling through Amounts gives the same number as adding up the items would.
+pub fn add_up(hours: Sequence<Int>, from: Position, to: Position) -> Int {
+  require from <= to
+  claim fails == not endless.fits_int(hours_between(hours, from, to))
+  claim if succeeds { result == hours_between(hours, from, to) }
+
+  hours.amounts(item => item).total(from, to)
+}
+
+// A rota that passes this check never goes over the cap, however far along.
+pub fn is_within_cap(hours: Sequence<Int>, width: Length, cap: Int) -> Bool {
+  claim if succeeds {
+    result == every far: AnyPosition {
+      far.position < 0 or hours_between(hours, far.position, far.position + width) <= cap
+    }
+  }
+
+  hours.amounts(item => item).heaviest_window(width).total <= cap
+}
+
+// A rota that passes this check has a day off in every stretch of this many days.
+pub fn always_rests(hours: Sequence<Int>, days: Length) -> Bool {
+  claim if succeeds and result {
+    every far: AnyPosition {
+      far.position < 0 or any day in far.position..far.position + days { hours.item(day) <= 0 }
+    }
+  }
+
+  hours.matches(item => item > 0).first_run(days) == :never
+}
+
 pub data Negative {}
 
 fn is_even(number: Int) -> Bool {
@@ -132,6 +170,7 @@ pub fn use_owned_items(
   changed = crews.drop(number).sample(number).delay(number, [], limit).override(number, [], limit)
   _ = changed.first_difference(crews)
   _ = changed.matches(crew => crew.is_empty())
+  _ = changed.amounts(crew => crew.size)
   _ = count_items(changed, names, 0, number)
   _ = find_item(changed, names, number, limit)
   _ = changed.map(crew => Text(crew.first() else ""))
