@@ -100,6 +100,8 @@ pub fn Amounts.first_reaching(self, target: Int, from: Position = 0) -> Search f
   spec var peak_position = start
   for position in u64(from)..start + u64(@cycle_size) {
     invariant every earlier in from..position { not @reaches(earlier, target, from) }
+
+    // The peak is the greatest total since start.
     invariant every earlier in start..position { @total_between(from, earlier + 1) <= peak }
     invariant start <= peak_position < start + @cycle_size
     invariant peak == @total_between(from, peak_position + 1)
@@ -127,7 +129,6 @@ pub fn Amounts.first_reaching(self, target: Int, from: Position = 0) -> Search f
   var place = start
   while @sum_through(from, place) < needed {
     invariant start <= place <= peak_position
-    invariant every earlier in start..place { @total_between(from, earlier + 1) < needed }
     decreases peak_position - place
 
     place += 1
@@ -250,6 +251,8 @@ fn Amounts.best_window(self, wanted: Wanted, width: Length, from: Position) -> W
   var best = u64(from), best_total = @sum_from(u64(from), width)
   for position in u64(from) + 1..end {
     invariant from <= best < position and best_total == @window(best, width)
+
+    // No window so far is better, or as good and earlier.
     invariant every other in from..position { @is_preferred(wanted, best, other, width) }
 
     total = @sum_from(position, width)
@@ -308,7 +311,6 @@ fn Amounts.per_turn(self) -> i128 {
   claim Int.min_value() * @cycle_size <= result <= Int.max_value() * @cycle_size
 
   proof total_repeats(self, @lead_in_size)
-  proof total_is_listed(self, @lead_in_size)
   proof total_is_difference(self, @lead_in_size, @lead_in_size + @cycle_size)
   @sums[@lead_in_size + @cycle_size] - @sums[@lead_in_size]
 }

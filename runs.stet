@@ -27,15 +27,7 @@ pub fn Matches.longest_run(self, from: Position = 0) -> Run? fails TooFar {
   }
 
   (start, length) = @longest_up_to(Int.max_value(), from)
-  prove if length == 0 {
-    every far: AnyPosition {
-      far.position < from or (not @has_run(far.position, 1) and not @includes(far.position))
-    }
-  }
-
   if length == 0 { return none }
-  prove if not @is_whole_cycle() { @is_longest_run(start, length, from) }
-  prove if @is_whole_cycle() and start > from { not @has_run(start - 1, length) }
 
   position = checked_position(start)
   if @is_whole_cycle() { :endless(position) } else { :finite(position, length) }
@@ -79,12 +71,12 @@ fn Matches.longest_up_to(self, limit: Length, from: Position) -> (u64, Count) {
 
     // The run that's under way began at start, and is no longer than the best.
     invariant from <= start <= position and @has_run(start, position - start)
-    invariant start == from or not @includes(start - 1)
     invariant position - start <= best_length < limit and best_length <= position - from
+
+    // The best is the first run of its length, and no run that has ended is longer.
     invariant @is_first_run(best, best_length, from)
     invariant every earlier in from..start { not @has_run(earlier, best_length + 1) }
 
-    proof next_folds(@lead_in_size, @cycle_size, position)
     if not @read_next(edit cursor) { start = position + 1 }
 
     length = Int(position + 1 - start)
@@ -96,7 +88,6 @@ fn Matches.longest_up_to(self, limit: Length, from: Position) -> (u64, Count) {
   }
 
   proof if not @is_whole_cycle() {
-    prove start > turn + @cycle_size
     prove every far: AnyPosition {
       if far.position >= from { not @has_run(far.position, best_length + 1) }
     } by {

@@ -37,7 +37,6 @@ proof fn total_repeats(amounts: Amounts, end: Int) {
 
   if end == amounts.lead_in_size {
     total_is_listed(amounts, end)
-    total_is_listed(amounts, end + amounts.cycle_size)
   } else {
     total_repeats(amounts, end - 1)
   }
@@ -135,7 +134,6 @@ proof fn never_reaches(amounts: Amounts, target: Int, from: Int, position: Int) 
   if position >= start {
     spec (turns, place) = ((position - start) / size, start + (position - start) % size)
     total_grows(amounts, from, place, turns)
-    prove not amounts.reaches(place, target, from)
   }
 }
 
@@ -166,7 +164,5 @@ proof fn reaches_first(
   } by {
     spec (fewer, other) = ((earlier - start) / size, start + (earlier - start) % size)
     total_grows(amounts, from, other, fewer)
-    prove fewer < turns or (fewer == turns and other < place)
-    prove if fewer < turns { fewer * amounts.gain() <= (turns - 1) * amounts.gain() }
   }
 }

@@ -9,22 +9,11 @@ spec fn Matches.is_at(self, cursor: Cursor, position: Int) -> Bool {
     and every index, listed in @positions { (index < cursor.rank) == (listed < cursor.place) }
 }
 
-proof fn next_folds(lead_in_size: Int, cycle_size: Int, position: Int) {
-  require lead_in_size >= 0, cycle_size > 0, position >= 0
-
-  spec place = folded(lead_in_size, cycle_size, position)
-  claim 0 <= place < lead_in_size + cycle_size and folded(lead_in_size, cycle_size, place) == place
-  claim folded(lead_in_size, cycle_size, place + 1)
-    == folded(lead_in_size, cycle_size, position + 1)
-}
-
 // After the lead-in, whole turns of the cycle make no difference to what matches.
 proof fn match_repeats(matches: Matches, position: Int, turns: Int) {
   require position >= matches.lead_in_size, turns >= 0
   claim turns * matches.cycle_size >= 0
   claim matches.includes(position + turns * matches.cycle_size) == matches.includes(position)
-
-  arithmetic.add_multiple(position - matches.lead_in_size, turns, matches.cycle_size)
 }
 
 // A run is also found at its place in the turn that begins at start.
@@ -37,7 +26,6 @@ proof fn run_folds(matches: Matches, start: Int, position: Int, length: Int) {
     spec turns = (position - start) / matches.cycle_size
     prove every inside in place..place + length { matches.includes(inside) } by {
       match_repeats(matches, inside, turns)
-      prove matches.includes(position + inside - place)
     }
   }
 }
