@@ -23,6 +23,32 @@ fn main() {
 }
 ```
 
+## A 48-hour check
+Say what each item is worth, and then ask about totals and windows. The answers cover all time.
+
+```stet
+import local/endless { Sequence }
+
+fn main() {
+  // Three days of training, and then four long days on and four off.
+  ann = Sequence<Int>.new([8, 8, 8], [12, 12, 12, 12, 0, 0, 0, 0])
+  hours = ann.amounts(day => day)
+  Console.print("{hours.total(0, 365)}")  // 2208
+
+  // Do any seven days ever hold more than 48 hours?
+  worst = hours.heaviest_window(7)
+  Console.print("{worst.total} hours from day {worst.position}")  // 72 hours from day 0
+
+  too_long = hours.rolling_totals(7).matches(week => week > 48)
+  Console.print("{too_long.nth(0)} {too_long.nth(0, from: 3)}")  // at(0) never
+
+  // How many days does she work in a row?
+  if ann.matches(day => day > 0).longest_run() is some(:finite(start, days)) {
+    Console.print("{days} days from day {start}")  // 7 days from day 0
+  }
+}
+```
+
 demo/main.stet is a longer program, about two nurses' shifts.
 
 ## Calls
@@ -41,15 +67,26 @@ Positions and matches are numbered from 0, and a range leaves out its end. Each 
 | `zip(other, max_cycle)`, `zip_with(other, max_cycle, combine)` | The sequence of pairs, or of what `combine` makes of them. |
 | `select(flags, max_cycle)` | The items where `flags` is true: `:endless(sequence)`, or `:finite(list)` if they run out. |
 | `first_difference(other)` | `:at(position)` or `:never`. |
-| `matches(is_match)` | A `Matches`, which you can keep for many of the next two calls. |
+| `matches(is_match)` | A `Matches`, which you can keep for many of the next four calls. |
 | `Matches.count(from, to)` | The number of matches in a range. |
 | `Matches.nth(n, from = 0)` | `:at(position)` or `:never`. It fails with `TooFar` if the match is beyond the largest Int. |
+| `Matches.longest_run(from = 0)` | The earliest longest run of consecutive matches: `:finite(position, length)`, `:endless(position)` if everything matches from there on, or none if nothing matches. |
+| `Matches.first_run(length, from = 0)` | `:at(position)` where at least that many in a row first match, or `:never`. |
+| `amounts(amount_of)` | An `Amounts`, which you can keep for many of the calls below. An amount is an Int, and may be zero or negative. |
+| `Amounts.total(from, to)` | The sum over a range. |
+| `Amounts.first_reaching(target, from = 0)` | `:at(position)` where the total since `from`, that position included, is first at least the target, or `:never`. |
+| `Amounts.rolling_totals(width)` | The sequence of the totals of the windows that begin at each position. |
+| `Amounts.heaviest_window(width, from = 0)`, `Amounts.lightest_window(width, from = 0)` | A `Window { position, total }`: the earliest with the greatest or the least total. |
+
+**Starts and far answers.** Positions before `from` are ignored, so a run that's under way counts from there. A window or a run may be longer than the cycle, and may end beyond the largest Int. If an answer's own position is beyond it, the call fails with `TooFar`.
+
+**Large totals.** If a total that would be returned doesn't fit an Int, the call fails with `TotalTooLarge`, even if it's also too far. For `rolling_totals`, that's any of its items. A sum that's only too large along the way does no harm.
 
 **Limits.** Zipping and selecting work through the least common multiple of the two cycles' sizes. If that's more than `max_cycle`, they fail with `CycleTooLong` before building anything. A lead-in is stored item by item, so a delay or an override that would take it past `max_lead_in` fails with `LeadInTooLong`. Choose limits that your memory can hold.
 
 **Closures** may fail, and the failure reaches the caller. If `combine` can itself fail with `CycleTooLong`, as when it zips, catch that inside it. Otherwise Stet refuses a `catch` on `zip_with`, which couldn't tell the two apart.
 
-**Cost.** `at` takes constant time, and `count` and `nth` take a binary search. The calls that make a sequence take about as long as the descriptions that they read and build, or the working cycle if they have one: under half a second for ten million flags. A release proves part of the package again for each of your item types, which takes up to half a minute the first time.
+**Cost.** `at` and `total` take constant time, and `count` and `nth` take a binary search. Targets, windows and runs take a pass or two over the description, however large their arguments are. An `Amounts` holds 16 bytes for each item of the description. The calls that make a sequence take about as long as the descriptions that they read and build, or the working cycle if they have one: under half a second for ten million flags. A release proves part of the package again for each of your item types, which takes up to half a minute the first time.
 
 **Items** can be of any type that has `==` and can be copied and stored. Items that are `==` count as the same, so 0.0 may stand in for -0.0, and a Set or a Map for one with the same contents in another order. If a type has its own `equals`, that has to be transitive: with "nearly equal", a slow ramp can be reduced to a constant. A NaN isn't equal to itself, so a sequence that holds one has the right items, but may not be the shortest, and differs even from itself. Use an optional for a missing number.
 
@@ -58,14 +95,17 @@ Positions and matches are numbered from 0, and a range leaves out its end. Each 
 - No other description of a sequence has a shorter lead-in or a shorter cycle, and two sequences are `==` exactly when their items are the same.
 - A count is exact over any range.
 - `nth` and `first_difference` give the right position, and say never only when there's none. `TooFar` means that the match exists beyond the largest Int.
+- A total is exact over any range, and fails exactly when it doesn't fit an Int. Rolling totals have the right item at every position and the shortest description, and fail only if one of their items doesn't fit.
+- `first_reaching` and `first_run` give the first position there is, and say never only when there's none. `longest_run`, `heaviest_window` and `lightest_window` give the earliest best of all, even counting those beyond the largest Int. A run is endless or none only when it really is.
+- Those five fail with `TooFar` only when the right answer is beyond the largest Int. A window fails with `TotalTooLarge` exactly when the right answer's total doesn't fit.
 - A zip or an endless selection is refused exactly when its working cycle is over `max_cycle`, and a call that's refused hasn't looked up any position or made any sequence, even for the lead-in.
-- `map`, `zip_with` and `matches` pass on a failure exactly when your closure fails at some position, unless the zip was refused first.
+- `map`, `zip_with`, `matches` and `amounts` pass on a failure exactly when your closure fails at some position, unless the zip was refused first.
 - Every call ends, and none overflows or panics, however large its positions, counts, steps and limits are. That leaves out the mistakes under "Checked at run time", running out of memory, and what your own closure or `==` does.
 
 **Where the proofs stop.** They're checked for the item types and closures in this project, and other types run the same code. Everything is proved for Int, and every call for lists of text too. Bool, pairs and a variant are covered in places.
 
 The answers are only tested for items that can be `==` without being identical, or the other way round, such as floats, Maps, Sets and types with their own `equals`. A program that has such items can be released, even under `must not panic`. But if one of its own claims relies on what items a call gives, expect that proof to fail.
 
-**Also only tested:** that a refused zip, selection, delay or override takes next to no memory, that a refused `zip_with` never calls `combine`, that a closure's failure arrives unchanged, the sizes and messages in failures, and speed. The tests compare the operations with a model that writes sequences out as long lists: alone for numbers, text, lists, maps and sequences of sequences, and in chains for numbers. test/adding.sh checks that `stet add` warns of no unproved guard or loop. test/releasing.sh releases a program whose items have their own `equals`, and slow/releasing_more.sh does that for floats, Sets, Maps and lists.
+**Also only tested:** that a refused zip, selection, delay or override takes next to no memory, that a refused `zip_with` never calls `combine`, that a closure's failure arrives unchanged, the sizes and messages in failures, and speed. The tests compare the operations with a model that writes sequences out as long lists: alone for numbers, text, lists, maps and sequences of sequences, and in chains for numbers. Totals, windows, targets and runs are compared for numbers, and runs for flags too. test/adding.sh checks that `stet add` warns of no unproved guard or loop. test/releasing.sh releases a program whose items have their own `equals`, and slow/releasing_more.sh does that for floats, Sets, Maps and lists.
 
-**Checked at run time:** a negative position, count or limit, a step below 1, or a range that ends before it starts panics at the call. The tests try each of these.
+**Checked at run time:** a negative position, count or limit, a step, width or length below 1, or a range that ends before it starts panics at the call. The tests try each of these.
