@@ -1,7 +1,8 @@
 # Notes
 
 ## Open questions
-There are none.
+1. Should a headcount accept every team that the loop of zips accepts? Today it doesn't. The loop reduces after each person, so with a limit of 3 it accepts [1 0], [0 1] and [1 0 0] in that order, but refuses them in reverse, and it may build a great deal before it refuses. Rule 5 forbids that, so a headcount measures the whole team first, and refuses these three in any order, since their working cycle is 6.
+2. Does the limit apply to a team of one, or of none? Today it does, by rule 5: one person is refused if her own cycle is over the limit, and an empty team is refused by a limit of 0, as a zip of two constants is.
 
 ## Rules that must always hold
 1. Every item of a result is the one that I'd get by writing the sequences out and doing the same by hand, however far along it is.
@@ -10,8 +11,9 @@ There are none.
 4. A search always ends. It gives the right position, and says never only when there's none.
 5. A combination whose working cycle is over my limit is refused before it's built, and one that's within my limit is never refused.
 6. Every total, window and run that I'm given is the one that I'd find by writing the sequence out forever, also where it straddles the end of the lead-in or of a cycle.
+7. The headcount at every position is the number that I'd get by looking at each person's flag there and counting by hand.
 
-Rule 2 covers rolling totals. Rule 4 covers targets, heaviest and lightest windows, and runs.
+Rule 2 covers rolling totals and headcounts. Rule 4 covers targets, heaviest and lightest windows, and runs. Rule 5 covers headcounts.
 
 ## Other rules
 - Lead-ins have their own limit, `max_lead_in`, which delays and overrides take. Neither it nor `max_cycle` has a default.
@@ -20,8 +22,10 @@ Rule 2 covers rolling totals. Rule 4 covers targets, heaviest and lightest windo
 - Matches are numbered from 0.
 - A delay is measured against `max_lead_in` before it's reduced, so its fillers and the old lead-in both count.
 - No `max_lead_in` refuses an override inside the lead-in, an override by the item that's already there, a delay of 0, or a delay of a constant by its own item. A NaN never counts as already there.
-- A combination's working cycle comes from the two sequences' shortest cycles, and not from how they were first written. If it's over the limit, the call is refused even where the result would have reduced to less.
+- A combination's working cycle comes from the sequences' shortest cycles, and not from how they were first written. If it's over the limit, the call is refused even where the result would have reduced to less.
 - In a selection, the working cycle counts every position, and not only the flagged ones. A finite selection is never refused.
+- A team may be of any size, and someone who's listed twice counts twice. An empty team's headcount is the constant 0.
+- A headcount's working cycle is the least common multiple of everyone's cycles, so the team's order changes neither the answer nor the failure. If that's too large even for an i128, the failure gives the largest i128, and says that it needs more.
 - An amount is a whole number, which may be zero or negative. A failure of the caller's rule for amounts reaches the caller.
 - A target is reached at the first position where the total from the start, that position included, is at least the target, even if it later falls back. So even a target of 0 or less needs one item.
 - Rolling totals take no limit.
