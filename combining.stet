@@ -3,12 +3,15 @@
 
 part of endless
 
-// A combination was refused before it was built. The size may be too large for an Int.
+// A combination was refused before it was built. The size may be too large for an Int. If a
+// team's is too large even for an i128, needed is the largest i128. That's a prime, and longer than
+// any cycle, so it's never a real size.
 pub data CycleTooLong { needed: i128, limit: Count }
 
 CycleTooLong is Shown {
   fn text(self) -> Text {
-    "the working cycle would need {@needed} items, but max_cycle is {@limit}"
+    over = if @needed == i128.max_value() { "over " } else { "" }
+    "the working cycle would need {over}{@needed} items, but max_cycle is {@limit}"
   }
 }
 

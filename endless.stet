@@ -7,7 +7,7 @@ pub module
 must not panic
 must terminate
 
-part combining, matching, runs, amounts
+part combining, headcounts, matching, runs, amounts
 part proofs/reducing, proofs/comparing, proofs/combining, proofs/selecting, proofs/matching
 part proofs/runs, proofs/amounts
 

@@ -1,5 +1,5 @@
 // A caller's mistake panics, so that it can't pass for an answer or for a refusal.
-import endless { Amounts, CycleTooLong, Position, Sequence }
+import endless { Amounts, CycleTooLong, Position, Sequence, headcount }
 import runtime
 import sim
 import tasks { StopReport }
@@ -61,6 +61,9 @@ test "a negative limit on the cycle panics, where a limit of 0 only refuses" {
   expect_least(0, limit => {
     expect numbers().zip_with(flags, limit, (number, _) => number) fails CycleTooLong { .. }
   })
+
+  expect_least(0, limit => { expect headcount([flags], limit) fails CycleTooLong { .. } })
+  expect_least(0, limit => { expect headcount([], limit) fails CycleTooLong { .. } })
 }
 
 test "a step below 1 panics" {

@@ -1,5 +1,5 @@
 // A refusal comes before any of the result is built, even a part that would be quick to build.
-import endless { CycleTooLong, LeadInTooLong, Position, Sequence }
+import endless { CycleTooLong, LeadInTooLong, Position, Sequence, headcount }
 import sim
 import tasks { Limits, StopReport }
 
@@ -26,6 +26,11 @@ test "a zip is refused before its lead-in is built, or any items are combined" {
   (numbers, flags) = (long_start(), long_flags())
   expect cramped(() => numbers.zip(flags, max_cycle: 5)) fails CycleTooLong { .. }
   expect numbers.zip_with(flags, 5, (_, flag) => flag and panic("called")) fails CycleTooLong { .. }
+}
+
+test "a headcount is refused before anyone is counted, even those who'd fit the limit" {
+  team = [long_flags(), long_flags(), Sequence<Bool>.new([], [true, false, false])]
+  expect cramped(() => headcount(team, max_cycle: 5)) fails CycleTooLong { .. }
 }
 
 test "a delay or an override is refused before the old lead-in is copied" {
