@@ -1,5 +1,5 @@
 // Runs each operation on millions of items, where one that took quadratic time would never finish.
-import endless { Position, Sequence, Window }
+import endless { Position, Sequence, Window, headcount }
 
 // Returns a sequence that's true at every multiple of period.
 fn pulse(period: Int) -> Sequence<Bool> {
@@ -45,7 +45,23 @@ fn main() {
     })
   })
 
+  check_headcounts()
   check_amounts_and_runs()
+}
+
+fn check_headcounts() {
+  (a, b) = (3163, 3167)
+  check("headcount", () => {
+    on_duty = headcount([pulse(a), pulse(b), pulse(a).drop(1)], a * b)
+    on_duty.cycle.size == a * b and on_duty.cycle.sum() == a + 2 * b
+  })
+
+  pattern = Sequence<Bool>.new([], List.filled_by(28, day => day < 20))
+  team = List.filled_by(28, days => pattern.drop(days))
+  check("a team of 28,000", () => headcount(team.repeat(1000), 28) == Sequence.constant(20_000))
+  check("a team of a million", () => {
+    headcount(team.repeat(36_000), 28) == Sequence.constant(720_000)
+  })
 }
 
 fn check_amounts_and_runs() {
