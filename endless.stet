@@ -9,7 +9,7 @@ must terminate
 
 part combining, headcounts, matching, runs, amounts
 part proofs/reducing, proofs/comparing, proofs/combining, proofs/selecting, proofs/matching
-part proofs/runs, proofs/amounts
+part proofs/runs, proofs/amounts, proofs/headcounts
 
 import ./cycles
 import ./proofs/arithmetic

@@ -144,6 +144,20 @@ pub fn always_rests(hours: Sequence<Int>, days: Length) -> Bool {
   hours.matches(item => item > 0).first_run(days) == :never
 }
 
+// A search of the headcount never misses a day that's short of staff, or gives a false alarm.
+pub fn first_short_day(team: [Sequence<Bool>], wanted: Count, limit: Count) -> Search {
+  claim if succeeds and result is :at(found) {
+    team.count(flags => flags.item(found)) < wanted
+      and every day in 0..found { team.count(flags => flags.item(day)) >= wanted }
+  }
+
+  claim if succeeds and result is :never {
+    every day: Position { team.count(flags => flags.item(day)) >= wanted }
+  }
+
+  endless.headcount(team, limit).matches(count => count < wanted).nth(0)
+}
+
 pub data Negative {}
 
 fn is_even(number: Int) -> Bool {
