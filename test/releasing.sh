@@ -17,7 +17,7 @@ stet new . tool empty > /dev/null
 stet add "$package" local/endless > report 2>&1 || { cat report; exit 1; }
 
 cat > src/main.stet <<END
-import local/endless { Position, Sequence }
+import local/endless { Position, Sequence, headcount }
 
 must not panic
 
@@ -59,6 +59,9 @@ fn use_every_call<T: Equal + Copy + Owned>(a: T, b: T) {
 
   resting = given.matches(item => item == b)
   Console.print("{resting.first_run(2)} {resting.longest_run() is some(:finite(2, 2))}")
+
+  working = given.map(item => item == a)
+  Console.print("{headcount([working, working.drop(1)], 9).items(0, 4)}")
 }
 
 fn main() {
@@ -76,4 +79,5 @@ test "$(out/main)" = "4 at(4) at(1)
 5 3
 43 at(7) [13, 13, 2]
 13 2
-at(2) true"
+at(2) true
+[1, 1, 0, 1]"
