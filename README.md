@@ -49,6 +49,26 @@ fn main() {
 }
 ```
 
+## A day that's short of staff
+Give each person a sequence of flags, true on the days that she works. Their headcount is an ordinary sequence.
+
+```stet
+import local/endless { Sequence, headcount }
+
+fn main() {
+  ann = Sequence<Bool>.new([], [true, true, false])
+  bo = Sequence<Bool>.new([], [true, false])
+  cy = Sequence<Bool>.new([false], [false, false, true, true, true, true])
+
+  on_duty = headcount([ann, bo, cy], max_cycle: 100)
+  Console.print("{on_duty.lead_in} {on_duty.cycle}")  // [2] [1, 1, 2, 3, 1, 3]
+
+  // When are there first fewer than two on duty? Is there ever nobody?
+  Console.print("{on_duty.matches(count => count < 2).nth(0)}")  // at(1)
+  Console.print("{on_duty.matches(count => count == 0).nth(0)}")  // never
+}
+```
+
 demo/main.stet is a longer program, about two nurses' shifts.
 
 ## Calls
@@ -65,6 +85,7 @@ Positions and matches are numbered from 0, and a range leaves out its end. Each 
 | `override(position, item, max_lead_in)`, `override_all(changes, max_lead_in)` | The sequence with other items at one position, or at those in a Map. |
 | `map(convert)` | The sequence of converted items. |
 | `zip(other, max_cycle)`, `zip_with(other, max_cycle, combine)` | The sequence of pairs, or of what `combine` makes of them. |
+| `headcount(team, max_cycle)` | The sequence of how many of a list of flag sequences are true at each position. Someone who's listed twice counts twice, and an empty team gives the constant 0. Import it by name, since it isn't a method. |
 | `select(flags, max_cycle)` | The items where `flags` is true: `:endless(sequence)`, or `:finite(list)` if they run out. |
 | `first_difference(other)` | `:at(position)` or `:never`. |
 | `matches(is_match)` | A `Matches`, which you can keep for many of the next four calls. |
@@ -82,11 +103,11 @@ Positions and matches are numbered from 0, and a range leaves out its end. Each 
 
 **Large totals.** If a total that would be returned doesn't fit an Int, the call fails with `TotalTooLarge`, even if it's also too far. For `rolling_totals`, that's any of its items. A sum that's only too large along the way does no harm.
 
-**Limits.** Zipping and selecting work through the least common multiple of the two cycles' sizes. If that's more than `max_cycle`, they fail with `CycleTooLong` before building anything. A lead-in is stored item by item, so a delay or an override that would take it past `max_lead_in` fails with `LeadInTooLong`. Choose limits that your memory can hold.
+**Limits.** Zipping and selecting work through the least common multiple of the two cycles' sizes, and a headcount through that of the whole team's, which is 1 for an empty team. If that's more than `max_cycle`, they fail with `CycleTooLong` before building anything. A loop of zips reduces as it goes, so in a lucky order it may get by with a lower limit than `headcount` needs. A lead-in is stored item by item, so a delay or an override that would take it past `max_lead_in` fails with `LeadInTooLong`. Choose limits that your memory can hold.
 
 **Closures** may fail, and the failure reaches the caller. If `combine` can itself fail with `CycleTooLong`, as when it zips, catch that inside it. Otherwise Stet refuses a `catch` on `zip_with`, which couldn't tell the two apart.
 
-**Cost.** `at` and `total` take constant time, and `count` and `nth` take a binary search. Targets, windows and runs take a pass or two over the description, however large their arguments are. An `Amounts` holds 16 bytes for each item of the description. The calls that make a sequence take about as long as the descriptions that they read and build, or the working cycle if they have one: under half a second for ten million flags. A release proves part of the package again for each of your item types, which takes up to half a minute the first time.
+**Cost.** `at` and `total` take constant time, and `count` and `nth` take a binary search. Targets, windows and runs take a pass or two over the description, however large their arguments are. An `Amounts` holds 16 bytes for each item of the description. The calls that make a sequence take about as long as the descriptions that they read and build, or the working cycle if they have one: under half a second for ten million flags. A headcount reads each person's flag at every position of the longest lead-in and the working cycle, which takes a few milliseconds for 28,000 people on a 28-day pattern. A release proves part of the package again for each of your item types, which takes up to half a minute the first time.
 
 **Items** can be of any type that has `==` and can be copied and stored. Items that are `==` count as the same, so 0.0 may stand in for -0.0, and a Set or a Map for one with the same contents in another order. If a type has its own `equals`, that has to be transitive: with "nearly equal", a slow ramp can be reduced to a constant. A NaN isn't equal to itself, so a sequence that holds one has the right items, but may not be the shortest, and differs even from itself. Use an optional for a missing number.
 
@@ -98,7 +119,8 @@ Positions and matches are numbered from 0, and a range leaves out its end. Each 
 - A total is exact over any range, and fails exactly when it doesn't fit an Int. Rolling totals have the right item at every position and the shortest description, and fail only if one of their items doesn't fit.
 - `first_reaching` and `first_run` give the first position there is, and say never only when there's none. `longest_run`, `heaviest_window` and `lightest_window` give the earliest best of all, even counting those beyond the largest Int. A run is endless or none only when it really is.
 - Those five fail with `TooFar` only when the right answer is beyond the largest Int. A window fails with `TotalTooLarge` exactly when the right answer's total doesn't fit.
-- A zip or an endless selection is refused exactly when its working cycle is over `max_cycle`, and a call that's refused hasn't looked up any position or made any sequence, even for the lead-in.
+- A headcount is the number of the team's flags that are true, at every position that an Int can hold. Searching it for too few gives the first such day, and says never only when there's none.
+- A zip, a headcount or an endless selection is refused exactly when its working cycle is over `max_cycle`, and a call that's refused hasn't looked up any position or made any sequence, even for the lead-in.
 - `map`, `zip_with`, `matches` and `amounts` pass on a failure exactly when your closure fails at some position, unless the zip was refused first.
 - Every call ends, and none overflows or panics, however large its positions, counts, steps and limits are. That leaves out the mistakes under "Checked at run time", running out of memory, and what your own closure or `==` does.
 
@@ -106,6 +128,6 @@ Positions and matches are numbered from 0, and a range leaves out its end. Each 
 
 The answers are only tested for items that can be `==` without being identical, or the other way round, such as floats, Maps, Sets and types with their own `equals`. A program that has such items can be released, even under `must not panic`. But if one of its own claims relies on what items a call gives, expect that proof to fail.
 
-**Also only tested:** that a refused zip, selection, delay or override takes next to no memory, that a refused `zip_with` never calls `combine`, that a closure's failure arrives unchanged, the sizes and messages in failures, and speed. The tests compare the operations with a model that writes sequences out as long lists: alone for numbers, text, lists, maps and sequences of sequences, and in chains for numbers. Totals, windows, targets and runs are compared for numbers, and runs for flags too. test/adding.sh checks that `stet add` warns of no unproved guard or loop. test/releasing.sh releases a program whose items have their own `equals`, and slow/releasing_more.sh does that for floats, Sets, Maps and lists.
+**Also only tested:** that a refused zip, headcount, selection, delay or override takes next to no memory, that a refused `zip_with` never calls `combine`, that a closure's failure arrives unchanged, the sizes and messages in failures, and speed. The tests compare the operations with a model that writes sequences out as long lists: alone for numbers, text, lists, maps and sequences of sequences, and in chains for numbers. Totals, windows, targets and runs are compared for numbers, and runs for flags too. Headcounts are compared with the model and with a loop of zips. test/adding.sh checks that `stet add` warns of no unproved guard or loop. test/releasing.sh releases a program whose items have their own `equals`, and slow/releasing_more.sh does that for floats, Sets, Maps and lists.
 
 **Checked at run time:** a negative position, count or limit, a step, width or length below 1, or a range that ends before it starts panics at the call. The tests try each of these.
