@@ -47,13 +47,14 @@ fn team_cycle_size(team: [Sequence<Bool>], limit: Count) -> CycleSize fails Cycl
   var needed: i128 = 1
   for index, flags in team {
     invariant needed > 0 and all_end_at(team[..index], needed)
+
+    // It divides any size that would suit the whole team, so it ends up as the least of them.
     invariant every other in 1..=limit {
       if all_end_at(team, other) { other % needed == 0 }
     }
 
     size = flags.cycle.size
     common = size.gcd(Int(needed % size))
-    proof one_more_ends(team, index, needed, common)
     prove every other in 1..=limit {
       if all_end_at(team, other) { other % (needed * (size / common)) == 0 }
     } by {
