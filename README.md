@@ -103,7 +103,7 @@ Positions and matches are numbered from 0, and a range leaves out its end. Each 
 
 **Large totals.** If a total that would be returned doesn't fit an Int, the call fails with `TotalTooLarge`, even if it's also too far. For `rolling_totals`, that's any of its items. A sum that's only too large along the way does no harm.
 
-**Limits.** Zipping and selecting work through the least common multiple of the two cycles' sizes, and a headcount through that of the whole team's, which is 1 for an empty team. If that's more than `max_cycle`, they fail with `CycleTooLong` before building anything. A loop of zips reduces as it goes, so in a lucky order it may get by with a lower limit than `headcount` needs. A lead-in is stored item by item, so a delay or an override that would take it past `max_lead_in` fails with `LeadInTooLong`. Choose limits that your memory can hold.
+**Limits.** Zipping, selecting and headcounts go through a *working cycle*, whose size is the least common multiple of the sizes of all their sequences' cycles, or 1 for an empty team. If that's more than `max_cycle`, they fail with `CycleTooLong` before building anything. A loop of zips reduces as it goes, so in a lucky order it may get by with a lower limit than `headcount` needs. A lead-in is stored item by item, so a delay or an override that would take it past `max_lead_in` fails with `LeadInTooLong`. Choose limits that your memory can hold.
 
 **Closures** may fail, and the failure reaches the caller. If `combine` can itself fail with `CycleTooLong`, as when it zips, catch that inside it. Otherwise Stet refuses a `catch` on `zip_with`, which couldn't tell the two apart.
 
@@ -112,22 +112,27 @@ Positions and matches are numbered from 0, and a range leaves out its end. Each 
 **Items** can be of any type that has `==` and can be copied and stored. Items that are `==` count as the same, so 0.0 may stand in for -0.0, and a Set or a Map for one with the same contents in another order. If a type has its own `equals`, that has to be transitive: with "nearly equal", a slow ramp can be reduced to a constant. A NaN isn't equal to itself, so a sequence that holds one has the right items, but may not be the shortest, and differs even from itself. Use an optional for a missing number.
 
 ## What's proved
-- A new sequence has the items that it was given. Dropping, delaying, sampling, overriding, mapping, zipping and selecting give the right item at every position that an Int can hold.
-- No other description of a sequence has a shorter lead-in or a shorter cycle, and two sequences are `==` exactly when their items are the same.
-- A count is exact over any range.
-- `nth` and `first_difference` give the right position, and say never only when there's none. `TooFar` means that the match exists beyond the largest Int.
-- A total is exact over any range, and fails exactly when it doesn't fit an Int. Rolling totals have the right item at every position and the shortest description, and fail only if one of their items doesn't fit.
-- `first_reaching` and `first_run` give the first position there is, and say never only when there's none. `longest_run`, `heaviest_window` and `lightest_window` give the earliest best of all, even counting those beyond the largest Int. A run is endless or none only when it really is.
-- Those five fail with `TooFar` only when the right answer is beyond the largest Int. A window fails with `TotalTooLarge` exactly when the right answer's total doesn't fit.
-- A headcount is the number of the team's flags that are true, at every position that an Int can hold. Searching it for too few gives the first such day, and says never only when there's none.
-- A zip, a headcount or an endless selection is refused exactly when its working cycle is over `max_cycle`, and a call that's refused hasn't looked up any position or made any sequence, even for the lead-in.
+- A new sequence has the items that it was given. Dropping, delaying, sampling, overriding, mapping, zipping, selecting and rolling totals give the right item at every position that an Int can hold.
+- At each of those positions, a headcount is the number of the team's flags that are true. Searching it for too few gives the first such day, and says never only when there's none.
+- Every sequence has the shortest lead-in and the shortest cycle that give its items. Two sequences are `==` exactly when their items are the same.
+- Counts and totals are exact over any range.
+- `nth`, `first_difference`, `first_reaching` and `first_run` give the right position, and say never only when there's none.
+- `longest_run`, `heaviest_window` and `lightest_window` give the best in the whole endless sequence from their start on, and the earliest on a tie. The longest run is endless or none only when it really is.
+- A call fails with `TooFar` only when the right answer's position is beyond the largest Int. It fails with `TotalTooLarge` exactly when a total that it would return doesn't fit an Int.
+- A zip, a headcount or an endless selection is refused exactly when its working cycle is over `max_cycle`, and before it makes any sequence. That it builds nothing else first, such as a long list, is only tested.
 - `map`, `zip_with`, `matches` and `amounts` pass on a failure exactly when your closure fails at some position, unless the zip was refused first.
 - Every call ends, and none overflows or panics, however large its positions, counts, steps and limits are. That leaves out the mistakes under "Checked at run time", running out of memory, and what your own closure or `==` does.
 
-**Where the proofs stop.** They're checked for the item types and closures in this project, and other types run the same code. Everything is proved for Int, and every call for lists of text too. Bool, pairs and a variant are covered in places.
+**Where the proofs stop.** They cover the item types and closures that this project uses. That's every call for Int and for lists of text, and some calls for Bool, pairs and a variant. Your own types and closures run the same code, but aren't covered here.
 
-The answers are only tested for items that can be `==` without being identical, or the other way round, such as floats, Maps, Sets and types with their own `equals`. A program that has such items can be released, even under `must not panic`. But if one of its own claims relies on what items a call gives, expect that proof to fail.
+Floats, Maps, Sets and types with their own `equals` can be `==` without being identical, or the other way round. For such items, the answers are only tested. You can release a program that has them, even under `must not panic`, but don't expect to prove a claim of your own about which items a call gives.
 
-**Also only tested:** that a refused zip, headcount, selection, delay or override takes next to no memory, that a refused `zip_with` never calls `combine`, that a closure's failure arrives unchanged, the sizes and messages in failures, and speed. The tests compare the operations with a model that writes sequences out as long lists: alone for numbers, text, lists, maps and sequences of sequences, and in chains for numbers. Totals, windows, targets and runs are compared for numbers, and runs for flags too. Headcounts are compared with the model and with a loop of zips. test/adding.sh checks that `stet add` warns of no unproved guard or loop. test/releasing.sh releases a program whose items have their own `equals`, and slow/releasing_more.sh does that for floats, Sets, Maps and lists.
+**Also only tested:**
+- A refused zip, headcount, selection, delay or override takes next to no memory, and a refused `zip_with` never calls `combine`.
+- A closure's failure arrives unchanged.
+- The numbers and messages in failures are right.
+- The calls cope with ten million items. The times under "Cost" are measurements.
 
-**Checked at run time:** a negative position, count or limit, a step, width or length below 1, or a range that ends before it starts panics at the call. The tests try each of these.
+**Checked at run time:** a call panics if it's given a negative position, count or limit, a step, width or length below 1, or a range that ends before it starts. The tests try each of these.
+
+**How it's tested.** The tests compare the operations with a model that writes sequences out as long lists: alone for numbers, text, lists, maps and sequences of sequences, and in chains for numbers. Totals, windows, targets and runs are compared for numbers, and runs for flags too. Headcounts are compared with the model and with a loop of zips. test/adding.sh checks that `stet add` warns of no unproved guard or loop. test/releasing.sh releases a program whose items have their own `equals`, and slow/releasing_more.sh does that for floats, Sets, Maps and lists.
