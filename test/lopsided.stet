@@ -1,5 +1,6 @@
 // Takes the headcounts of large teams in which one person's description is very long.
 import endless { CycleTooLong, Sequence, headcount }
+import random { Rng }
 import tasks { Limits, StopReport }
 
 // Each of these takes well under a second. The rest is room for a slow machine.
@@ -7,6 +8,25 @@ const time_limit = 4s
 
 fn rota(days_on: Int, size: Int) -> Sequence<Bool> {
   Sequence.new([], List.filled_by(size, day => day < days_on))
+}
+
+// Returns the team's headcount, and panics if it needs more than this much of the processor.
+fn headcount_within(
+  time: Duration,
+  name: Str,
+  team: [Sequence<Bool>],
+  limit: Size,
+) -> Sequence<Int> {
+  start = Clock.monotonic()
+  counts = tasks.isolated(
+    Limits { cpu: :total(time) },
+    f: () => headcount(team, limit),
+  ) catch StopReport(_) {
+    panic("{name} took over {time}")
+  }
+
+  Console.print("{name}: {(Clock.monotonic() - start).ms()} ms of {time.ms()}")
+  counts
 }
 
 // Checks the headcount with the long one listed last, first and in the middle.
@@ -19,15 +39,7 @@ fn check(
 ) {
   for place in [others.size, 0, others.size / 2] {
     team = others[..place] + [copy long] + others[place..]
-    start = Clock.monotonic()
-    counts = tasks.isolated(
-      Limits { cpu: :total(time_limit) },
-      f: () => headcount(team, limit),
-    ) catch StopReport(_) {
-      panic("{name} took over {time_limit}")
-    }
-
-    Console.print("{name}, listed at {place}: {(Clock.monotonic() - start).ms()} ms")
+    counts = headcount_within(time_limit, "{name}, listed at {place}", team, limit)
     if not is_right(counts) { panic("{name} gave a wrong answer") }
   }
 }
@@ -75,7 +87,55 @@ fn check_many_lead_ins() {
   })
 }
 
+fn drawn_person(edit rng: Rng, lead_in_size: Int, cycle_size: Int) -> Sequence<Bool> {
+  lead_in = List.filled_by(lead_in_size, _ => rng.below(2) == 1)
+  Sequence.new(lead_in, List.filled_by(cycle_size, _ => rng.below(2) == 1))
+}
+
+fn time_to_count(team: [Sequence<Bool>], limit: Size) -> Duration {
+  start = Clock.monotonic()
+  _ = headcount(team, limit)
+  Clock.monotonic() - start
+}
+
+// Whatever its shape and order, a team takes about as long to count together as its crowd of short
+// descriptions and its few long ones take apart.
+fn check_drawn_team(seed: u64) {
+  var rng = random.new(seed)
+  short = 55_440
+  period = short * (100 + rng.below(100))
+
+  // The crowd has up to 120 sizes of cycle, and up to 1,000 sizes of lead-in.
+  var sizes = List.filled_by(short, index => index + 1).filter(size => short % size == 0)
+  rng.shuffle(edit sizes)
+  sizes.truncate([1, 10, 120][Int(seed % 3)])
+  lead_ins = 1 + rng.below(1000)
+  crowd = List.filled_by(1000 + rng.below(2000), index => {
+    drawn_person(edit rng, rng.below(lead_ins), sizes[index % sizes.size])
+  })
+
+  // The others have a long lead-in, a long cycle or both.
+  long_ones = List.filled_by(1 + rng.below(3), _ => {
+    far = 2_000_000 + rng.below(3_000_000)
+    (lead_in_size, cycle_size) = [(far, short), (0, period), (far, period)][rng.below(3)]
+    drawn_person(edit rng, lead_in_size, cycle_size)
+  })
+
+  apart = time_to_count(crowd, period) + time_to_count(long_ones, period)
+  var team = crowd + long_ones
+  rng.shuffle(edit team)
+  counts = headcount_within(apart * 4 + 100ms, "drawn team {seed}", team, period)
+
+  for _ in 0..1000 {
+    position = rng.below([1000, 10_000_000, Int.max_value()][rng.below(3)])
+    if counts.at(position) != team.count(flags => flags.at(position)) {
+      panic("drawn team {seed} gave a wrong answer at {position}")
+    }
+  }
+}
+
 fn main() {
+  for seed in 0..18 { check_drawn_team(u64(seed)) }
   check_far_override()
   check_long_cycle()
   check_many_lead_ins()
