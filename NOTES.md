@@ -12,6 +12,7 @@
 5. A combination whose working cycle is over my limit is refused before it's built, and one that's within my limit is never refused.
 6. Every total, window and run that I'm given is the one that I'd find by writing the sequence out forever, also where it straddles the end of the lead-in or of a cycle.
 7. The headcount at every position is the number that I'd get by looking at each person's flag there and counting by hand.
+8. Adding people whose cycle lengths the team already has costs about as much as reading their descriptions, however long anyone else's is.
 
 Rule 2 covers rolling totals and headcounts. Rule 4 covers targets, heaviest and lightest windows, and runs. Rule 5 covers headcounts.
 

@@ -107,7 +107,9 @@ Positions and matches are numbered from 0, and a range leaves out its end. Each 
 
 **Closures** may fail, and the failure reaches the caller. If `combine` can itself fail with `CycleTooLong`, as when it zips, catch that inside it. Otherwise Stet refuses a `catch` on `zip_with`, which couldn't tell the two apart.
 
-**Cost.** `at` and `total` take constant time, and `count` and `nth` take a binary search. Targets, windows and runs take a pass or two over the description, however large their arguments are. An `Amounts` holds 16 bytes for each item of the description. The calls that make a sequence take about as long as the descriptions that they read and build, or the working cycle if they have one: under half a second for ten million flags. A headcount reads each person's flag at every position of the longest lead-in and the working cycle, which takes a few milliseconds for 28,000 people on a 28-day pattern. A release proves part of the package again for each of your item types, which takes up to half a minute the first time.
+**Cost.** `at` and `total` take constant time, and `count` and `nth` take a binary search. Targets, windows and runs take a pass or two over the description, however large their arguments are. An `Amounts` holds 16 bytes for each item of the description. The calls that make a sequence take about as long as the descriptions that they read and build, or the working cycle if they have one: under half a second for ten million flags. A release proves part of the package again for each of your item types, which takes up to half a minute the first time.
+
+**A headcount's cost** doesn't depend on the team's order. It reads each person's description once, and builds the longest lead-in once. For each different size of cycle, it then makes a pass over the working cycle of just the people whose cycles are no longer than that. So one person's long lead-in or cycle doesn't slow the counting of the others, and someone whose cycle is as long as a teammate's adds only the time to read her description. A million people on a 28-day pattern take about 20 ms, and 3,000 people, one of whom has a lead-in of 31 million items, take under half a second. While it works, it holds 8 bytes for each item of the longest lead-in, of the working cycle and of one cycle of each size.
 
 **Items** can be of any type that has `==` and can be copied and stored. Items that are `==` count as the same, so 0.0 may stand in for -0.0, and a Set or a Map for one with the same contents in another order. If a type has its own `equals`, that has to be transitive: with "nearly equal", a slow ramp can be reduced to a constant. A NaN isn't equal to itself, so a sequence that holds one has the right items, but may not be the shortest, and differs even from itself. Use an optional for a missing number.
 
@@ -131,8 +133,8 @@ Floats, Maps, Sets and types with their own `equals` can be `==` without being i
 - A refused zip, headcount, selection, delay or override takes next to no memory, and a refused `zip_with` never calls `combine`.
 - A closure's failure arrives unchanged.
 - The numbers and messages in failures are right.
-- The calls cope with ten million items. The times under "Cost" are measurements.
+- The calls cope with ten million items, and a few long descriptions don't slow the rest of a team's headcount. The times above are measurements.
 
 **Checked at run time:** a call panics if it's given a negative position, count or limit, a step, width or length below 1, or a range that ends before it starts. The tests try each of these.
 
-**How it's tested.** The tests compare the operations with a model that writes sequences out as long lists: alone for numbers, text, lists, maps and sequences of sequences, and in chains for numbers. Totals, windows, targets and runs are compared for numbers, and runs for flags too. Headcounts are compared with the model and with a loop of zips. test/adding.sh checks that `stet add` warns of no unproved guard or loop. test/releasing.sh releases a program whose items have their own `equals`, and slow/releasing_more.sh does that for floats, Sets, Maps and lists.
+**How it's tested.** The tests compare the operations with a model that writes sequences out as long lists: alone for numbers, text, lists, maps and sequences of sequences, and in chains for numbers. Totals, windows, targets and runs are compared for numbers, and runs for flags too. Headcounts are compared with the model and with a loop of zips, and test/lopsided.stet times them on large teams that have a few long descriptions. test/adding.sh checks that `stet add` warns of no unproved guard or loop. test/releasing.sh releases a program whose items have their own `equals`, and slow/releasing_more.sh does that for floats, Sets, Maps and lists.

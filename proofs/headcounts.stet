@@ -1,14 +1,101 @@
-// Why a team's working cycle is as short as it can be, and gives all of its headcounts.
+// Why a team's working cycle is as short as it can be, and why adding up its crews and then
+// applying its lead-ins gives all of its headcounts.
 
 part of endless
 
-// Everyone has the same flag at the matching place of the first working cycle.
-proof fn team_folds_back(team: [Sequence<Bool>], start: Int, period: Int, position: Int) {
-  require 0 <= start <= position, period > 0, all_end_at(team, period)
-  require every flags in team { flags.lead_in.size <= start }
+// Someone's flag by her cycle alone, which is run backward over her lead-in.
+spec fn is_usually_on(flags: Sequence<Bool>, position: Int) -> Bool {
+  flags.cycle[(position - flags.lead_in.size).floor_mod(flags.cycle.size)]
+}
 
-  spec place = start + (position - start) % period
-  claim on_duty(team, place) == on_duty(team, position)
+spec fn usually_on(team: [Sequence<Bool>], position: Int) -> Int {
+  team.count(flags => is_usually_on(flags, position))
+}
+
+// Whether counts is one turn of the whole team's usual counts.
+spec fn holds_usual_counts(counts: [Int], team: [Sequence<Bool>]) -> Bool {
+  all_end_at(team, counts.size)
+    and every position, count in counts { count == usually_on(team, position) }
+}
+
+// The usual count of just the crews that have these sizes.
+spec fn in_crews(team: [Sequence<Bool>], sizes: [Int], position: Int) -> Int {
+  team.count(flags => sizes.has(flags.cycle.size) and is_usually_on(flags, position))
+}
+
+// Whether counts is one turn of the usual counts of the crew whose cycles are as long as it is.
+spec fn is_crew(counts: [Int], team: [Sequence<Bool>]) -> Bool {
+  every position, count in counts { count == in_crews(team, [counts.size], position) }
+}
+
+// Whether counts is one turn of the usual counts of the crews that have these sizes.
+spec fn holds_crews(counts: [Int], team: [Sequence<Bool>], sizes: [Int]) -> Bool {
+  every size in sizes { size > 0 and counts.size % size == 0 }
+    and every position, count in counts { count == in_crews(team, sizes, position) }
+}
+
+// Any multiple of someone's cycle serves as a cycle of her usual flags.
+proof fn usual_folds(flags: Sequence<Bool>, period: Int, position: Int) {
+  require period > 0, period % flags.cycle.size == 0, position >= 0
+  claim is_usually_on(flags, position % period) == is_usually_on(flags, position)
+}
+
+proof fn team_folds(team: [Sequence<Bool>], period: Int, position: Int) {
+  require period > 0, position >= 0, all_end_at(team, period)
+  claim usually_on(team, position % period) == usually_on(team, position)
+}
+
+proof fn crews_fold(team: [Sequence<Bool>], sizes: [Int], period: Int, position: Int) {
+  require period > 0, position >= 0, every size in sizes { size > 0 and period % size == 0 }
+  claim in_crews(team, sizes, position % period) == in_crews(team, sizes, position)
+
+  prove every flags in team {
+    if sizes.has(flags.cycle.size) {
+      is_usually_on(flags, position % period) == is_usually_on(flags, position)
+    }
+  } by {
+    if sizes.has(flags.cycle.size) { usual_folds(flags, period, position) }
+  }
+}
+
+// Repeating the crews' counts gives a longer turn of them.
+proof fn multiple_holds_crews(counts: [Int], times: Int, team: [Sequence<Bool>], sizes: [Int]) {
+  require counts.size > 0, times > 0, holds_crews(counts, team, sizes)
+  claim every size in sizes { (counts.size * times) % size == 0 }
+  claim every position in 0..counts.size * times {
+    counts[position % counts.size] == in_crews(team, sizes, position)
+  } by {
+    crews_fold(team, sizes, counts.size, position)
+  }
+}
+
+// A crew's cycle gives its share of the count at any position.
+proof fn one_more_crew(team: [Sequence<Bool>], sizes: [Int], crew: [Int], position: Int) {
+  require crew.size > 0, is_crew(crew, team), not sizes.has(crew.size), position >= 0
+  claim in_crews(team, sizes + [crew.size], position)
+    == in_crews(team, sizes, position) + crew[position % crew.size]
+
+  crews_fold(team, [crew.size], crew.size, position)
+  crews_add_up(team, sizes, crew.size, position)
+}
+
+proof fn crews_add_up(team: [Sequence<Bool>], sizes: [Int], size: Int, position: Int) {
+  require not sizes.has(size)
+  claim in_crews(team, sizes + [size], position)
+    == in_crews(team, sizes, position) + in_crews(team, [size], position)
+}
+
+proof fn all_crews(counts: [Int], team: [Sequence<Bool>], sizes: [Int]) {
+  require holds_crews(counts, team, sizes), every flags in team { sizes.has(flags.cycle.size) }
+  claim holds_usual_counts(counts, team)
+}
+
+// Once every lead-in is over, the usual counts are the real ones.
+proof fn usual_after_lead_ins(team: [Sequence<Bool>], usual: [Int], start: Int, position: Int) {
+  require usual.size > 0, holds_usual_counts(usual, team), 0 <= start <= position
+  require every flags in team { flags.lead_in.size <= start }
+  claim rotated(usual, start % usual.size)[(position - start) % usual.size]
+    == on_duty(team, position)
 }
 
 // The least common multiple divides any other, or the remainder would be a smaller one.
