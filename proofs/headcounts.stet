@@ -34,12 +34,7 @@ spec fn holds_crews(counts: [Int], team: [Sequence<Bool>], sizes: [Int]) -> Bool
     and every position, count in counts { count == in_crews(team, sizes, position) }
 }
 
-// Any multiple of someone's cycle serves as a cycle of her usual flags.
-proof fn usual_folds(flags: Sequence<Bool>, period: Int, position: Int) {
-  require period > 0, period % flags.cycle.size == 0, position >= 0
-  claim is_usually_on(flags, position % period) == is_usually_on(flags, position)
-}
-
+// The usual counts repeat with any size that everyone's cycle divides.
 proof fn team_folds(team: [Sequence<Bool>], period: Int, position: Int) {
   require period > 0, position >= 0, all_end_at(team, period)
   claim usually_on(team, position % period) == usually_on(team, position)
@@ -53,8 +48,6 @@ proof fn crews_fold(team: [Sequence<Bool>], sizes: [Int], period: Int, position:
     if sizes.has(flags.cycle.size) {
       is_usually_on(flags, position % period) == is_usually_on(flags, position)
     }
-  } by {
-    if sizes.has(flags.cycle.size) { usual_folds(flags, period, position) }
   }
 }
 
@@ -76,13 +69,6 @@ proof fn one_more_crew(team: [Sequence<Bool>], sizes: [Int], crew: [Int], positi
     == in_crews(team, sizes, position) + crew[position % crew.size]
 
   crews_fold(team, [crew.size], crew.size, position)
-  crews_add_up(team, sizes, crew.size, position)
-}
-
-proof fn crews_add_up(team: [Sequence<Bool>], sizes: [Int], size: Int, position: Int) {
-  require not sizes.has(size)
-  claim in_crews(team, sizes + [size], position)
-    == in_crews(team, sizes, position) + in_crews(team, [size], position)
 }
 
 proof fn all_crews(counts: [Int], team: [Sequence<Bool>], sizes: [Int]) {
