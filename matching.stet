@@ -27,7 +27,7 @@ pub data TooFar {}
 
 TooFar is Shown {
   fn text(self) -> Text {
-    "that match is beyond the largest position that an Int can hold"
+    "the answer is beyond the largest position that an Int can hold"
   }
 }
 

@@ -33,7 +33,7 @@ test "a match beyond the largest position isn't mistaken for never" {
   expect true_flags([], [true]).nth(most) == :at(most)
   expect true_flags([false], [true]).nth(most) fails TooFar {}
   expect true_flags([], [true]).nth(most, from: most) fails TooFar {}
-  expect "{TooFar {}}" == "that match is beyond the largest position that an Int can hold"
+  expect "{TooFar {}}" == "the answer is beyond the largest position that an Int can hold"
 }
 
 // The list is long enough for any match that the tests ask for.
