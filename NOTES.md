@@ -1,8 +1,7 @@
 # Notes
 
 ## Open questions
-1. Should a headcount accept every team that the loop of zips accepts? Today it doesn't. The loop reduces after each person, so with a limit of 3 it accepts [1 0], [0 1] and [1 0 0] in that order, but refuses them in reverse, and it may build a great deal before it refuses. Rule 5 forbids that, so a headcount measures the whole team first, and refuses these three in any order, since their working cycle is 6.
-2. Does the limit apply to a team of one, or of none? Today it does, by rule 5: one person is refused if her own cycle is over the limit, and an empty team is refused by a limit of 0, as a zip of two constants is.
+None.
 
 ## Rules that must always hold
 1. Every item of a result is the one that I'd get by writing the sequences out and doing the same by hand, however far along it is.
@@ -25,8 +24,8 @@ Rule 2 covers rolling totals and headcounts. Rule 4 covers targets, heaviest and
 - No `max_lead_in` refuses an override inside the lead-in, an override by the item that's already there, a delay of 0, or a delay of a constant by its own item. A NaN never counts as already there.
 - A combination's working cycle comes from the sequences' shortest cycles, and not from how they were first written. If it's over the limit, the call is refused even where the result would have reduced to less.
 - In a selection, the working cycle counts every position, and not only the flagged ones. A finite selection is never refused.
-- A team may be of any size, and someone who's listed twice counts twice. An empty team's headcount is the constant 0.
-- A headcount's working cycle is the least common multiple of everyone's cycles, so the team's order changes neither the answer nor the failure. If that's too large even for an i128, the failure gives the largest i128, and says that it needs more.
+- A team may be of any size, and someone who's listed twice counts twice. An empty team's headcount is the constant 0. The limit applies to a team of one, or of none, so a limit of 0 refuses an empty team.
+- A headcount's working cycle is the least common multiple of everyone's cycles, so the team's order changes neither the answer nor the failure. The whole team is measured first, even where a loop of zips would get by in some order, such as crew by crew. If that's too large even for an i128, the failure gives the largest i128, and says that it needs more.
 - An amount is a whole number, which may be zero or negative. A failure of the caller's rule for amounts reaches the caller.
 - A target is reached at the first position where the total from the start, that position included, is at least the target, even if it later falls back. So even a target of 0 or less needs one item.
 - Rolling totals take no limit.

@@ -103,7 +103,7 @@ Positions and matches are numbered from 0, and a range leaves out its end. Each 
 
 **Large totals.** If a total that would be returned doesn't fit an Int, the call fails with `TotalTooLarge`, even if it's also too far. For `rolling_totals`, that's any of its items. A sum that's only too large along the way does no harm.
 
-**Limits.** Zipping, selecting and headcounts go through a *working cycle*, whose size is the least common multiple of the sizes of all their sequences' cycles, or 1 for an empty team. If that's more than `max_cycle`, they fail with `CycleTooLong` before building anything. A loop of zips reduces as it goes, so in a lucky order it may get by with a lower limit than `headcount` needs. A lead-in is stored item by item, so a delay or an override that would take it past `max_lead_in` fails with `LeadInTooLong`. Choose limits that your memory can hold.
+**Limits.** Zipping, selecting and headcounts go through a *working cycle*, whose size is the least common multiple of the sizes of all their sequences' cycles, or 1 for an empty team. If that's more than `max_cycle`, they fail with `CycleTooLong` before building anything. A loop of zips reduces as it goes, so in some orders, such as crew by crew, it may get by with a lower limit than `headcount` needs, since that measures the whole team first. The limit applies even to a team of one, or of none. A lead-in is stored item by item, so a delay or an override that would take it past `max_lead_in` fails with `LeadInTooLong`. Choose limits that your memory can hold.
 
 **Closures** may fail, and the failure reaches the caller. If `combine` can itself fail with `CycleTooLong`, as when it zips, catch that inside it. Otherwise Stet refuses a `catch` on `zip_with`, which couldn't tell the two apart.
 
@@ -111,7 +111,7 @@ Positions and matches are numbered from 0, and a range leaves out its end. Each 
 
 **A headcount's cost** doesn't depend on the team's order. It reads each person's description once, and builds the longest lead-in once. For each different size of cycle, it then makes a pass over the working cycle of just the people whose cycles are no longer than that. So one person's long lead-in or cycle doesn't slow the counting of the others, and someone whose cycle is as long as a teammate's adds only the time to read her description. A million people on a 28-day pattern take about 20 ms, and 3,000 people, one of whom has a lead-in of 31 million items, take under half a second. While it works, it holds 8 bytes for each item of the longest lead-in, of the working cycle and of one cycle of each size.
 
-**Items** can be of any type that has `==` and can be copied and stored. Items that are `==` count as the same, so 0.0 may stand in for -0.0, and a Set or a Map for one with the same contents in another order. If a type has its own `equals`, that has to be transitive: with "nearly equal", a slow ramp can be reduced to a constant. A NaN isn't equal to itself, so a sequence that holds one has the right items, but may not be the shortest, and differs even from itself. Use an optional for a missing number.
+**Items** can be of any type that has `==` and can be copied and stored. Items that are `==` count as the same, so 0.0 may stand in for -0.0, and a Set or a Map for one with the same contents in another order. So **an override by an equal item may change nothing**, even if a field that the comparison ignores differs: if a record's `equals` compares only the nurse, an override that moves her to another ward can succeed and leave her where she was. If a type has its own `equals`, that has to be transitive: with "nearly equal", a slow ramp can be reduced to a constant. A NaN isn't equal to itself, so a sequence that holds one has the right items, but may not be the shortest, and differs even from itself. **Dividing zero by zero makes a NaN**, as when pay is divided by hours on a day off. Use an optional for a missing number.
 
 ## What's proved
 - A new sequence has the items that it was given. Dropping, delaying, sampling, overriding, mapping, zipping, selecting and rolling totals give the right item at every position that an Int can hold.

@@ -69,6 +69,16 @@ test "the limit is on the whole team's working cycle, even where two people canc
   expect headcount([pulse(3), even, odd], 3) fails CycleTooLong { needed: 6, limit: 3 }
 }
 
+test "the whole team is measured first, even when it's listed crew by crew" {
+  team = [7, 8, 9].flat_map(size => {
+    rota = Sequence<Bool>.new([], List.filled_by(size, day => day >= 3))
+    List.filled_by(size, days => rota.drop(days))
+  })
+
+  expect headcount(team, 100) fails CycleTooLong { needed: 504, limit: 100 }
+  expect headcount(team, 504) == Sequence.constant(15)
+}
+
 test "two people are refused just as their zip is" {
   for first in 1..=12 {
     for second in 1..=12 {
