@@ -25,6 +25,12 @@ test "the limit is on the working cycle, and not on the result's" {
   expect pulse(4).zip_with(pulse(6), 11, (_, _) => 0) fails CycleTooLong { .. }
 }
 
+test "the working cycle comes from the shortest cycles, and not from how they were written" {
+  (a, b) = (Sequence<Int>.new([], [1, 2, 1, 2, 1, 2]), Sequence<Int>.new([], [5, 6, 5, 6]))
+  expect described(a.zip_with(b, 2, (x, y) => x + y)) == ([], [6, 8])
+  expect a.zip_with(b, 1, (x, y) => x + y) fails CycleTooLong { needed: 2, limit: 1 }
+}
+
 test "a huge working cycle is refused before any of it is built" {
   expect pulse(100_003)
     .zip_with(pulse(100_019), 1_000_000, (a, _) => a and panic("it was built")) fails CycleTooLong {

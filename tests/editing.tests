@@ -26,6 +26,28 @@ test "a lead-in may grow as far as the limit, and no further" {
     == "the lead-in would need 6 items, but max_lead_in is 5"
 }
 
+test "several overrides need a lead-in only as far as the last real change" {
+  numbers = Sequence<Int>.new([], [1, 2, 3])
+  changes = Map<Position, Int>.of_pairs([(1, 9), (7, 9), (1000, 2)])
+  expect described(numbers.override_all(changes, max_lead_in: 8))
+    == ([1, 9, 3, 1, 2, 3, 1, 9], [3, 1, 2])
+  expect numbers.override_all(changes, max_lead_in: 7) fails LeadInTooLong { needed: 8, limit: 7 }
+  expect described(numbers.override_all(Map(), max_lead_in: 0)) == ([], [1, 2, 3])
+}
+
+test "a delay is measured before it's reduced" {
+  numbers = Sequence<Int>.new([], [1, 0, 0])
+  expect described(numbers.delay(2, 0, max_lead_in: 2)) == ([], [0, 0, 1])
+  expect numbers.delay(2, 0, max_lead_in: 1) fails LeadInTooLong { needed: 2, limit: 1 }
+}
+
+test "a refusal gives the size of a lead-in that's too large for an Int" {
+  numbers = Sequence<Int>.new([9], [1, 2])
+  expect numbers.delay(Int.max_value(), 0, max_lead_in: Int.max_value()) fails refusal
+    and "{refusal}"
+      == "the lead-in would need 9223372036854775808 items, but max_lead_in is 9223372036854775807"
+}
+
 test "a huge lead-in is refused before it's built" {
   numbers = Sequence<Int>.new([9], [1, 2])
   most = Int.max_value()
@@ -41,6 +63,18 @@ test "a change that needs no more lead-in is never refused" {
   expect numbers.override(far, 1, max_lead_in: 0) == numbers
   expect described(numbers.override(1, 7, max_lead_in: 0)) == ([8, 7], [1, 2])
   expect Sequence.constant(0).delay(far, 0, max_lead_in: 0) == Sequence.constant(0)
+}
+
+type Cover { nurse: Int, ward: Char }
+
+Cover is Equal {
+  fn equals(self, other: Cover) -> Bool { @nurse == other.nurse }
+}
+
+test "an override by an equal item changes nothing, even in a field that equals ignores" {
+  covers = Sequence<Cover>.new([], [Cover { nurse: 1, ward: 'A' }, Cover { nurse: 2, ward: 'A' }])
+  moved = covers.override(4, Cover { nurse: 1, ward: 'B' }, max_lead_in: 0)
+  expect moved.at(4).ward == 'A'
 }
 
 test "every small delay and override agrees with the model" {

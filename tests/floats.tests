@@ -33,6 +33,13 @@ test "a NaN is never reduced away, and differs even from itself" {
   expect optional == Sequence<F64?>.new([], [none, 1.0])
 }
 
+test "dividing zero by zero makes a NaN" {
+  (pay, hours) = (Sequence<F64>.new([], [80.0, 80.0, 0.0]), Sequence<F64>.new([], [8.0, 8.0, 0.0]))
+  rates = pay.zip_with(hours, 3, (paid, worked) => paid / worked)
+  expect shown(rates) == "[] [10, 10, NaN]"
+  expect rates.first_difference(rates) == :at(2)
+}
+
 fn float(item: Item) -> F64 { [nan, 0.0, -1.5][item] }
 
 fn floats(given: Description<Item>) -> Sequence<F64> {

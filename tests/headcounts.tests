@@ -1,4 +1,4 @@
-import endless { CycleTooLong, Sequence, headcount }
+import endless { CycleTooLong, Sequence, Window, headcount }
 import ./model { Description, described, horizon, shortest, small_descriptions }
 
 fn flags(lead_in: List<Int>, cycle: List<Int>) -> Sequence<Bool> {
@@ -28,6 +28,16 @@ test "a team's headcount can be searched and totalled" {
   expect on_duty.matches(count => count < 2).nth(0) == :at(1)
   expect on_duty.at(1_000_000_000_000) == 3
   expect on_duty.amounts(count => count).total(0, 365) == 669
+}
+
+test "a team with lead-ins and cycles of different sizes has its windows and runs" {
+  team = [flags([1, 1, 1], [1, 0]), flags([1], [1, 1, 0]), flags([], [1, 0, 0, 0])]
+  on_duty = headcount(team, 12)
+  expect described(on_duty) == ([3, 2, 2], [1, 2, 2, 0, 2, 2, 1, 1, 2, 1, 2, 1])
+  expect on_duty.matches(count => count == 0).nth(0) == :at(6)
+  expect on_duty.amounts(count => count).lightest_window(3) == Window { position: 4, total: 4 }
+  expect on_duty.matches(count => count > 0).longest_run() == :finite(7, 11)
+  expect headcount(team, 11) fails CycleTooLong { needed: 12, limit: 11 }
 }
 
 test "a headcount has its shortest description" {
