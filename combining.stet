@@ -1,19 +1,6 @@
-// Operations that go through two sequences side by side. Once both lead-ins are over, the pair
-// repeats with a working cycle whose size is the least common multiple of their cycles' sizes.
+// Operations that go through two sequences side by side.
 
 part of endless
-
-// A combination was refused before it was built. The size may be too large for an Int. If a
-// team's is too large even for an i128, needed is the largest i128. That's a prime, and longer than
-// any cycle, so it's never a real size.
-pub data CycleTooLong { needed: i128, limit: Count }
-
-CycleTooLong is Shown {
-  fn text(self) -> Text {
-    over = if @needed == i128.max_value() { "over " } else { "" }
-    "the working cycle would need {over}{@needed} items, but max_cycle is {@limit}"
-  }
-}
 
 // What some flags select. If they're all false after their lead-in, the items run out.
 pub type Selection<T: Equal + Copy + Owned> = endless(Sequence<T>) | finite(List<T>)
@@ -64,7 +51,7 @@ pub fn Sequence.zip_with<T, U: Equal + Copy + Owned, V: Equal + Copy + Owned, E>
     }
   }
 
-  period = working_cycle_size(@cycle.size, other.cycle.size, max_cycle)
+  period = pair_cycle_size(@cycle.size, other.cycle.size, max_cycle)
   start = max(@lead_in.size, other.lead_in.size)
   lead_in = @combined(other, 0, start, combine)
   cycle = @combined(other, start, period, combine)
@@ -140,7 +127,7 @@ pub fn Sequence.select(self, flags: Sequence<Bool>, max_cycle: Count) -> Selecti
 
   if not flags.cycle.has(true) { return :finite(@flagged(flags, 0, u64(flags.lead_in.size))) }
 
-  period = working_cycle_size(@cycle.size, flags.cycle.size, max_cycle)
+  period = pair_cycle_size(@cycle.size, flags.cycle.size, max_cycle)
   start = max(@lead_in.size, flags.lead_in.size)
   lead_in = @flagged(flags, 0, u64(start))
   cycle = @flagged(flags, u64(start), u64(start) + u64(period))
@@ -195,36 +182,6 @@ pub fn Sequence.first_difference(self, other: Sequence<T>) -> Search {
 
   :never
 }
-
-type CycleSize = Int where it >= 1
-
-fn working_cycle_size(first: Size, second: Size, limit: Count) -> CycleSize fails CycleTooLong {
-  require first > 0, second > 0
-  claim fails == not end_together_within(first, second, limit)
-  claim if succeeds {
-    0 < result <= limit and result % first == 0 and result % second == 0
-  }
-
-  common = first.gcd(second)
-  needed = i128(first / common) * second
-  prove every size in 1..needed { size % first != 0 or size % second != 0 } by {
-    is_least_multiple(first, second, common, size)
-  }
-
-  if needed > limit { fail CycleTooLong { needed, limit } }
-  proof end_together_at(first, second, limit, needed)
-  Int(needed)
-}
-
-// Whether two cycles of these sizes, started together, both end at once within this many items.
-pub spec fn end_together_within(first: Int, second: Int, limit: Int) -> Bool {
-  require first > 0, second > 0
-
-  any size in 1..=limit { size % first == 0 and size % second == 0 }
-}
-
-// Whether no position has been looked up, and no sequence has been made.
-spec fn is_not_begun() -> Bool { Sequence.at_u64 never called and reduced never called }
 
 // The number of true flags at the positions before end.
 pub spec fn trues_before(flags: Sequence<Bool>, end: Int) -> Int {

@@ -7,9 +7,9 @@ pub module
 must not panic
 must terminate
 
-part combining, headcounts, matching, runs, amounts
-part proofs/reducing, proofs/comparing, proofs/combining, proofs/selecting, proofs/matching
-part proofs/runs, proofs/amounts, proofs/headcounts
+part working_cycles, combining, headcounts, matching, runs, amounts
+part proofs/reducing, proofs/comparing, proofs/working_cycles, proofs/combining, proofs/selecting
+part proofs/matching, proofs/runs, proofs/amounts, proofs/headcounts
 
 import ./cycles
 import ./proofs/arithmetic

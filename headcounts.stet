@@ -54,7 +54,7 @@ fn usual_counts(team: [Sequence<Bool>], limit: Count) -> List<Int> fails CycleTo
     0 < result.size <= limit and holds_usual_counts(result, team)
   }
 
-  period = team_cycle_size(team, limit)
+  period = working_cycle_size(team, flags => flags.cycle.size, limit)
   crews = crew_counts(team)
   sizes = crews.keys().sorted()
 
@@ -65,10 +65,9 @@ fn usual_counts(team: [Sequence<Bool>], limit: Count) -> List<Int> fails CycleTo
     invariant holds_crews(counts, team, sizes[..index])
 
     if counts.size % size != 0 {
-      common = size.gcd(counts.size % size)
-      proof least_multiple_divides(size, counts.size, common, period)
-      proof multiple_holds_crews(counts, size / common, team, sizes[..index])
-      counts = List.filled_by(counts.size * (size / common), place => counts[place % counts.size])
+      turns = turns_to_meet(counts.size, size)
+      proof multiple_holds_crews(counts, turns, team, sizes[..index])
+      counts = List.filled_by(counts.size * turns, place => counts[place % counts.size])
     }
 
     crew = crews[size]
@@ -168,37 +167,6 @@ fn lead_in_changes(team: [Sequence<Bool>]) -> List<Int> {
   changes
 }
 
-// Returns the least common multiple of everyone's cycles. It carries on past the limit, so that a
-// refusal says what the whole team needs, in whatever order it's listed.
-fn team_cycle_size(team: [Sequence<Bool>], limit: Count) -> CycleSize fails CycleTooLong {
-  claim fails == not all_end_together_within(team, limit)
-  claim if succeeds { result <= limit and all_end_at(team, result) }
-
-  var needed: i128 = 1
-  for index, flags in team {
-    invariant needed > 0 and all_end_at(team[..index], needed)
-
-    // It divides any size that would suit the whole team, so it ends up as the least of them.
-    invariant every other in 1..=limit {
-      if all_end_at(team, other) { other % needed == 0 }
-    }
-
-    size = flags.cycle.size
-    common = size.gcd(Int(needed % size))
-    prove every other in 1..=limit {
-      if all_end_at(team, other) { other % (needed * (size / common)) == 0 }
-    } by {
-      if all_end_at(team, other) { least_multiple_divides(size, needed, common, other) }
-    }
-
-    needed = needed.checked_mul(size / common)
-      else fail CycleTooLong { needed: i128.max_value(), limit }
-  }
-
-  if needed > limit { fail CycleTooLong { needed, limit } }
-  Int(needed)
-}
-
 // The claims above are written in terms of these definitions, which are never compiled.
 
 // The number of the team's flags that are true at a position.
@@ -206,13 +174,4 @@ pub spec fn on_duty(team: [Sequence<Bool>], position: Int) -> Int {
   require position >= 0
 
   team.count(flags => flags.item(position))
-}
-
-// Whether everyone's cycles, started together, all end at once within this many items.
-pub spec fn all_end_together_within(team: [Sequence<Bool>], limit: Int) -> Bool {
-  any size in 1..=limit { all_end_at(team, size) }
-}
-
-pub spec fn all_end_at(team: [Sequence<Bool>], size: Int) -> Bool {
-  every flags in team { size % flags.cycle.size == 0 }
 }

@@ -1,5 +1,4 @@
-// Why a team's working cycle is as short as it can be, and why adding up its crews and then
-// applying its lead-ins gives all of its headcounts.
+// Why adding up a team's crews and then applying its lead-ins gives all of its headcounts.
 
 part of endless
 
@@ -82,19 +81,4 @@ proof fn usual_after_lead_ins(team: [Sequence<Bool>], usual: [Int], start: Int, 
   require every flags in team { flags.lead_in.size <= start }
   claim rotated(usual, start % usual.size)[(position - start) % usual.size]
     == on_duty(team, position)
-}
-
-// The least common multiple divides any other, or the remainder would be a smaller one.
-proof fn least_multiple_divides(size: Int, needed: Int, greatest: Int, other: Int) {
-  require size > 0, needed > 0, greatest > 0, size % greatest == 0, needed % size % greatest == 0
-  require every divisor in 1..=size {
-    if size % divisor == 0 and needed % size % divisor == 0 { greatest % divisor == 0 }
-  }
-
-  require other > 0, other % size == 0, other % needed == 0
-
-  spec least = needed * (size / greatest)
-  claim least > 0 and other % least == 0
-
-  if other % least > 0 { is_least_multiple(size, needed, greatest, other % least) }
 }
