@@ -1,4 +1,8 @@
 // Counts how many of a whole team's flags are true at each position.
+//
+// Looking at everyone at every position would let one person's long lead-in or cycle multiply the
+// cost of all the others. So the cycles are added up first, as if nobody had a lead-in, which gives
+// the usual counts. Each lead-in then corrects those. Nobody is read beyond her own description.
 
 part of endless
 
@@ -10,25 +14,21 @@ part of endless
 pub fn headcount(team: [Sequence<Bool>], max_cycle: Count) -> Sequence<Int> fails CycleTooLong {
   claim never panics
   claim fails == not all_end_together_within(team, max_cycle)
-  claim if fails { is_not_begun() and usual_flag never called }
   claim if succeeds {
     every position: Position { result.item(position) == on_duty(team, position) }
   }
 
-  // Cycles and lead-ins are added up separately, so that nobody is read beyond her own description.
-  var cycle = usual_counts(team, max_cycle), lead_in = lead_in_changes(team)
+  // is_not_begun only sees lookups through at_u64, and a headcount makes its own with usual_flag.
+  claim if fails { is_not_begun() and usual_flag never called }
+  claim if fails { usual_counts never called and lead_in_counts never called }
+
+  // The team is measured first, so that a refusal comes before any list is built.
+  period = working_cycle_size(team, flags => flags.cycle.size, max_cycle)
+  var cycle = usual_counts(team, period)
+  lead_in = lead_in_counts(team, cycle)
+
+  // The usual counts start at position 0, but the result's cycle starts where its lead-in ends.
   spec usual = cycle
-  spec changes = lead_in
-  for position in 0..lead_in.size {
-    invariant lead_in.size == changes.size
-    invariant every index, count in lead_in {
-      count == if index < position { on_duty(team, index) } else { changes[index] }
-    }
-
-    proof team_folds(team, cycle.size, position)
-    lead_in[position] += cycle[position % cycle.size]
-  }
-
   cycle.rotate_left(lead_in.size % cycle.size)
   prove every position: Position {
     item_of(lead_in, cycle, position) == on_duty(team, position)
@@ -47,72 +47,73 @@ fn usual_flag(flags: Sequence<Bool>, position: Position) -> Bool {
 }
 
 // Returns a working cycle, starting at position 0, of how many of the team's usual flags are true.
-fn usual_counts(team: [Sequence<Bool>], limit: Count) -> List<Int> fails CycleTooLong {
+// Only the proof needs period, to show that the counts never outgrow the size that was measured.
+fn usual_counts(team: [Sequence<Bool>], period: Length) -> List<Int> {
+  proved require all_end_at(team, period)
   claim never panics
-  claim fails == not all_end_together_within(team, limit)
-  claim if succeeds {
-    0 < result.size <= limit and holds_usual_counts(result, team)
-  }
+  claim 0 < result.size <= period and holds_usual_counts(result, team)
 
-  period = working_cycle_size(team, flags => flags.cycle.size, limit)
-  crews = crew_counts(team)
-  sizes = crews.keys().sorted()
+  groups = counts_by_size(team)
+  sizes = groups.keys().sorted()
 
   // The shortest cycles go first, so that a long one doesn't lengthen the pass for each of them.
   var counts: List<Int> = [0]
   for index, size in sizes {
     invariant counts.size > 0 and period % counts.size == 0
-    invariant holds_crews(counts, team, sizes[..index])
+    invariant holds_groups(counts, team, sizes[..index])
 
     if counts.size % size != 0 {
       turns = turns_to_meet(counts.size, size)
-      proof multiple_holds_crews(counts, turns, team, sizes[..index])
+      proof multiple_holds_groups(counts, turns, team, sizes[..index])
       counts = List.filled_by(counts.size * turns, place => counts[place % counts.size])
     }
 
-    crew = crews[size]
+    group = groups[size]
     spec before = counts
     for position in 0..counts.size {
       invariant counts.size == before.size
       invariant every place, count in counts {
         count
           == if place < position {
-            in_crews(team, sizes[..index] + [size], place)
+            in_groups(team, sizes[..index] + [size], place)
           } else {
             before[place]
           }
       }
 
-      proof one_more_crew(team, sizes[..index], crew, position)
-      counts[position] += crew[position % size]
+      proof one_more_group(team, sizes[..index], group, position)
+      counts[position] += group[position % size]
     }
 
     prove sizes[..index + 1] == sizes[..index] + [size]
   }
 
-  proof all_crews(counts, team, sizes)
+  proof all_groups(counts, team, sizes)
   counts
 }
 
-// A crew is everyone whose cycle has the same size. Returns each crew's usual counts, by that size.
-fn crew_counts(team: [Sequence<Bool>]) -> Map<Size, List<Int>> {
+// A group is everyone whose cycle has the same size. Returns each group's usual counts, by size.
+fn counts_by_size(team: [Sequence<Bool>]) -> Map<Size, List<Int>> {
   claim never panics
   claim every flags in team { result.has(flags.cycle.size) }
-  claim every size, counts in result { counts.size == size and is_crew(counts, team) }
+  claim every size, counts in result { counts.size == size and is_group(counts, team) }
   claim every size, _ in result {
     any flags in team { flags.cycle.size == size }
   }
 
-  var crews = Map<Size, List<Int>>()
+  var groups = Map<Size, List<Int>>()
   for index, flags in team {
-    invariant every seen in team[..index] { crews.has(seen.cycle.size) }
-    invariant every size, counts in crews { counts.size == size and is_crew(counts, team[..index]) }
-    invariant every size, _ in crews {
+    invariant every seen in team[..index] { groups.has(seen.cycle.size) }
+    invariant every size, counts in groups {
+      counts.size == size and is_group(counts, team[..index])
+    }
+
+    invariant every size, _ in groups {
       any seen in team { seen.cycle.size == size }
     }
 
     size = flags.cycle.size
-    edit counts = crews.get_or_insert_by(size, () => List.filled(size, 0))
+    edit counts = groups.get_or_insert_by(size, () => List.filled(size, 0))
     spec before = counts
     prove every count in before { 0 <= count <= index }
     for position in 0..size {
@@ -125,33 +126,42 @@ fn crew_counts(team: [Sequence<Bool>]) -> Map<Size, List<Int>> {
     }
   }
 
-  crews
+  groups
 }
 
-// Returns how many more are on duty than usual at each position of the longest lead-in.
-fn lead_in_changes(team: [Sequence<Bool>]) -> List<Int> {
+// Returns the headcount at each position of the longest lead-in. It starts from the usual counts,
+// and puts each person's real flags in place of her usual ones.
+fn lead_in_counts(team: [Sequence<Bool>], usual: [Int]) -> List<Int> {
+  require usual.size > 0
+  proved require holds_usual_counts(usual, team)
   claim never panics
   claim every flags in team { flags.lead_in.size <= result.size }
-  claim every position, change in result {
-    change == on_duty(team, position) - usually_on(team, position)
-  }
+  claim every position, count in result { count == on_duty(team, position) }
 
   var size: Size = 0
   for flags in team { size = max(size, flags.lead_in.size) }
 
-  var changes = List.filled(size, 0)
+  prove every flags in team { flags.lead_in.size <= size }
+  var counts = List.filled_by(size, position => usual[position % usual.size])
+  prove every position, count in counts { count == usually_on(team, position) } by {
+    team_folds(team, usual.size, position)
+  }
+
   for index, flags in team {
-    invariant changes.size == size
-    invariant every position, change in changes {
-      change == on_duty(team[..index], position) - usually_on(team[..index], position)
+    invariant counts.size == size
+    invariant every position, count in counts {
+      count
+        == usually_on(team, position)
+          + on_duty(team[..index], position)
+          - usually_on(team[..index], position)
     }
 
-    spec before = changes
-    prove every change in before { -index <= change <= index }
+    spec before = counts
+    prove every count in before { -index <= count <= team.size + index }
     for position, flag in flags.lead_in {
-      invariant changes.size == size
-      invariant every place, change in changes {
-        change
+      invariant counts.size == size
+      invariant every place, count in counts {
+        count
           == before[place]
             + if place < position {
               Int(flags.item(place)) - Int(is_usually_on(flags, place))
@@ -160,11 +170,11 @@ fn lead_in_changes(team: [Sequence<Bool>]) -> List<Int> {
             }
       }
 
-      changes[position] += Int(flag) - Int(usual_flag(flags, position))
+      counts[position] += Int(flag) - Int(usual_flag(flags, position))
     }
   }
 
-  changes
+  counts
 }
 
 // The claims above are written in terms of these definitions, which are never compiled.

@@ -1,4 +1,5 @@
-// Why adding up a team's crews and then applying its lead-ins gives all of its headcounts.
+// Why adding up a team's cycles, a group at a time, and then correcting by its lead-ins gives all
+// of its headcounts.
 
 part of endless
 
@@ -17,20 +18,20 @@ spec fn holds_usual_counts(counts: [Int], team: [Sequence<Bool>]) -> Bool {
     and every position, count in counts { count == usually_on(team, position) }
 }
 
-// The usual count of just the crews that have these sizes.
-spec fn in_crews(team: [Sequence<Bool>], sizes: [Int], position: Int) -> Int {
+// The usual count of just the groups that have these sizes.
+spec fn in_groups(team: [Sequence<Bool>], sizes: [Int], position: Int) -> Int {
   team.count(flags => sizes.has(flags.cycle.size) and is_usually_on(flags, position))
 }
 
-// Whether counts is one turn of the usual counts of the crew whose cycles are as long as it is.
-spec fn is_crew(counts: [Int], team: [Sequence<Bool>]) -> Bool {
-  every position, count in counts { count == in_crews(team, [counts.size], position) }
+// Whether counts is one turn of the usual counts of the group whose cycles are as long as it is.
+spec fn is_group(counts: [Int], team: [Sequence<Bool>]) -> Bool {
+  every position, count in counts { count == in_groups(team, [counts.size], position) }
 }
 
-// Whether counts is one turn of the usual counts of the crews that have these sizes.
-spec fn holds_crews(counts: [Int], team: [Sequence<Bool>], sizes: [Int]) -> Bool {
+// Whether counts is one turn of the usual counts of the groups that have these sizes.
+spec fn holds_groups(counts: [Int], team: [Sequence<Bool>], sizes: [Int]) -> Bool {
   every size in sizes { size > 0 and counts.size % size == 0 }
-    and every position, count in counts { count == in_crews(team, sizes, position) }
+    and every position, count in counts { count == in_groups(team, sizes, position) }
 }
 
 // The usual counts repeat with any size that everyone's cycle divides.
@@ -39,9 +40,9 @@ proof fn team_folds(team: [Sequence<Bool>], period: Int, position: Int) {
   claim usually_on(team, position % period) == usually_on(team, position)
 }
 
-proof fn crews_fold(team: [Sequence<Bool>], sizes: [Int], period: Int, position: Int) {
+proof fn groups_fold(team: [Sequence<Bool>], sizes: [Int], period: Int, position: Int) {
   require period > 0, position >= 0, every size in sizes { size > 0 and period % size == 0 }
-  claim in_crews(team, sizes, position % period) == in_crews(team, sizes, position)
+  claim in_groups(team, sizes, position % period) == in_groups(team, sizes, position)
 
   prove every flags in team {
     if sizes.has(flags.cycle.size) {
@@ -50,28 +51,28 @@ proof fn crews_fold(team: [Sequence<Bool>], sizes: [Int], period: Int, position:
   }
 }
 
-// Repeating the crews' counts gives a longer turn of them.
-proof fn multiple_holds_crews(counts: [Int], times: Int, team: [Sequence<Bool>], sizes: [Int]) {
-  require counts.size > 0, times > 0, holds_crews(counts, team, sizes)
+// Repeating the groups' counts gives a longer turn of them.
+proof fn multiple_holds_groups(counts: [Int], times: Int, team: [Sequence<Bool>], sizes: [Int]) {
+  require counts.size > 0, times > 0, holds_groups(counts, team, sizes)
   claim every size in sizes { (counts.size * times) % size == 0 }
   claim every position in 0..counts.size * times {
-    counts[position % counts.size] == in_crews(team, sizes, position)
+    counts[position % counts.size] == in_groups(team, sizes, position)
   } by {
-    crews_fold(team, sizes, counts.size, position)
+    groups_fold(team, sizes, counts.size, position)
   }
 }
 
-// A crew's cycle gives its share of the count at any position.
-proof fn one_more_crew(team: [Sequence<Bool>], sizes: [Int], crew: [Int], position: Int) {
-  require crew.size > 0, is_crew(crew, team), not sizes.has(crew.size), position >= 0
-  claim in_crews(team, sizes + [crew.size], position)
-    == in_crews(team, sizes, position) + crew[position % crew.size]
+// A group's cycle gives its share of the count at any position.
+proof fn one_more_group(team: [Sequence<Bool>], sizes: [Int], group: [Int], position: Int) {
+  require group.size > 0, is_group(group, team), not sizes.has(group.size), position >= 0
+  claim in_groups(team, sizes + [group.size], position)
+    == in_groups(team, sizes, position) + group[position % group.size]
 
-  crews_fold(team, [crew.size], crew.size, position)
+  groups_fold(team, [group.size], group.size, position)
 }
 
-proof fn all_crews(counts: [Int], team: [Sequence<Bool>], sizes: [Int]) {
-  require holds_crews(counts, team, sizes), every flags in team { sizes.has(flags.cycle.size) }
+proof fn all_groups(counts: [Int], team: [Sequence<Bool>], sizes: [Int]) {
+  require holds_groups(counts, team, sizes), every flags in team { sizes.has(flags.cycle.size) }
   claim holds_usual_counts(counts, team)
 }
 
