@@ -7,21 +7,12 @@ pub module
 must not panic
 must terminate
 
-part working_cycles, combining, headcounts, matching, runs, amounts
+part positions, working_cycles, combining, headcounts, matching, runs, amounts
 part proofs/reducing, proofs/comparing, proofs/working_cycles, proofs/combining, proofs/selecting
 part proofs/matching, proofs/runs, proofs/amounts, proofs/headcounts
 
 import ./cycles
 import ./proofs/arithmetic
-
-// A place in a sequence. The first item is at 0.
-pub type Position = Int where it >= 0
-
-pub type Count = Int where it >= 0
-pub type Step = Int where it >= 1
-
-// The number of positions in a window or a run.
-pub type Length = Int where it >= 1
 
 // The items of lead_in, and then those of cycle again and again. Both are always as short as they
 // can be, so two sequences are == exactly when they have the same item at every position.

@@ -2,9 +2,6 @@
 
 part of endless
 
-// The answer to a search of all the positions, however far along they are.
-pub type Search = at(Position) | never
-
 // Where a sequence's matches are. Keep one to ask it many questions.
 pub type Matches {
   // The matches in the lead-in and the first turn of the cycle, in order.
@@ -20,16 +17,6 @@ pub type Matches {
   claim every index, position in @positions {
     position < @lead_in_size + @cycle_size and (index < @in_lead_in) == (position < @lead_in_size)
   }
-
-// The match, target, window or run that was asked for exists, but its position is too large for an
-// Int.
-pub data TooFar {}
-
-TooFar is Shown {
-  fn text(self) -> Text {
-    "the answer is beyond the largest position that an Int can hold"
-  }
-}
 
 // Finds the items for which is_match is true, in one pass over the lead-in and the cycle.
 pub fn Sequence.matches<T, E>(self, is_match: pure fn(T) -> Bool fails E) -> Matches fails E {
@@ -123,12 +110,6 @@ pub fn Matches.nth(self, n: Count, from: Position = 0) -> Search fails TooFar {
   :at(checked_position(found))
 }
 
-fn checked_position(position: i128) -> Position fails TooFar {
-  require position >= 0
-
-  Int.of(position) else fail TooFar {}
-}
-
 fn Matches.count_before(self, end: Position) -> Count {
   claim never panics
   claim result == @number_before(end)
@@ -143,20 +124,9 @@ fn Matches.count_before(self, end: Position) -> Count {
 
 // The claims above are written in terms of these definitions, which are never compiled.
 
-// A position that may be too large for an Int.
-pub spec data AnyPosition { position: Int }
-
 // Whether there's a match at this position.
 pub spec fn Matches.includes(self, position: Int) -> Bool {
   is_listed(@positions, folded(@lead_in_size, @cycle_size, position))
-}
-
-// The position in the lead-in or the first turn of the cycle that this one repeats.
-spec fn folded(lead_in_size: Int, cycle_size: Int, position: Int) -> Int {
-  require cycle_size > 0
-
-  if position < lead_in_size { return position }
-  lead_in_size + (position - lead_in_size) % cycle_size
 }
 
 spec fn is_listed(positions: [Size], position: Int) -> Bool {

@@ -78,10 +78,10 @@ proof fn selected_item<T: Equal + Copy + Owned>(
 
   if position >= start {
     spec turns = (position - start) / period
-    spec folded = start + (position - start) % period
-    spec index = trues_before(flags, folded) - lead_in.size
-    prove 0 <= index < cycle.size and identical(cycle[index], source.item(folded))
-    trues_multiply(flags, start, period, folded, turns)
+    spec place = folded(start, period, position)
+    spec index = trues_before(flags, place) - lead_in.size
+    prove 0 <= index < cycle.size and identical(cycle[index], source.item(place))
+    trues_multiply(flags, start, period, place, turns)
     prove trues_before(flags, position) == lead_in.size + turns * cycle.size + index
   }
 }
