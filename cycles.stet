@@ -1,10 +1,10 @@
-// Finds the shortest run of items that a cycle is made of.
+// Finds the shortest piece that a cycle is made of.
 
 part proofs/cycles
 
 import ./proofs/arithmetic
 
-// Returns the size of the shortest run that gives this cycle when it's repeated.
+// Returns the size of the shortest piece that gives this cycle when it's repeated.
 //
 // That size divides the cycle's, so it's what is left once some prime factors are divided out. Each
 // prime factor is tried once, which takes one pass over the items at most.

@@ -11,9 +11,9 @@ test "a cycle that only nearly repeats is kept whole" {
   expect shortest_size([1, 2, 1, 2, 1, 3]) == 6
 }
 
-test "a run is found however many times it's repeated" {
+test "a piece is found however many times it's repeated" {
   for size in 1..=36 {
-    run = List.filled_by(size, index => index == size - 1)
-    for times in 1..=36 { expect shortest_size(run.repeat(times)) == size }
+    piece = List.filled_by(size, index => index == size - 1)
+    for times in 1..=36 { expect shortest_size(piece.repeat(times)) == size }
   }
 }

@@ -272,14 +272,14 @@ fn reduced<T: Equal + Copy + Owned>(take lead_in: List<T>, take cycle: List<T>) 
   }
 
   proof if cycles.has_exact_equality<T>() {
-    run_is_shortest(old cycle, cycle.size, start)
+    piece_is_shortest(old cycle, cycle.size, start)
     prove every position: Position {
       identical(
         item_of(lead_in[..kept], rotated(cycle, start), position),
         item_of(lead_in, old cycle, position),
       )
     } by {
-      run_has_same_item(lead_in, old cycle, cycle.size, position)
+      piece_has_same_item(lead_in, old cycle, cycle.size, position)
       sooner_has_same_item(lead_in, cycle, kept, start, position)
     }
   }

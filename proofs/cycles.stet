@@ -31,8 +31,8 @@ pub proof fn periods_are_multiples<T: Exact>(cycle: [T], period: Int) {
   prove has_period(cycle, period) == has_period(cycle, rest)
 }
 
-// The first run of a period's size gives every item.
-pub proof fn run_repeats<T: Exact>(cycle: [T], period: Int, index: Int) {
+// The cycle's first piece, which is one period long, gives every item.
+pub proof fn piece_repeats<T: Exact>(cycle: [T], period: Int, index: Int) {
   require 0 < period <= cycle.size, index >= 0, has_period(cycle, period)
   claim identical(cycle[index % cycle.size], cycle[index % period])
 
@@ -48,7 +48,7 @@ proof fn overlap_repeats<T: Exact>(cycle: [T], size: Int, shorter: Int, index: I
   if index >= shorter { overlap_repeats(cycle, size, shorter, index - shorter) }
 }
 
-// To test a divisor of a known period, it's enough to compare one run of that period with itself.
+// To test a divisor of a known period, it's enough to compare a piece of that size with itself.
 proof fn overlap_decides<T: Exact>(cycle: [T], size: Int, shorter: Int) {
   require 0 < shorter <= size <= cycle.size, size % shorter == 0, has_period(cycle, size)
   claim identical(cycle[shorter..size], cycle[..size - shorter]) == has_period(cycle, shorter)
@@ -59,8 +59,8 @@ proof fn overlap_decides<T: Exact>(cycle: [T], size: Int, shorter: Int) {
     prove every index in 0..cycle.size {
       identical(cycle[(index + shorter) % cycle.size], cycle[index])
     } by {
-      run_repeats(cycle, size, index)
-      run_repeats(cycle, size, index + shorter)
+      piece_repeats(cycle, size, index)
+      piece_repeats(cycle, size, index + shorter)
       overlap_repeats(cycle, size, shorter, index % size)
       overlap_repeats(cycle, size, shorter, (index + shorter) % size)
       arithmetic.nested_remainder(0, index, size, shorter)

@@ -9,41 +9,41 @@ spec fn rotated<T: Exact>(cycle: [T], start: Int) -> [T] {
   cycle[start..] + cycle[..start]
 }
 
-// Where the cycle's items are in a rotated run of it.
-proof fn run_item<T: Exact>(cycle: [T], size: Int, start: Int, index: Int) {
+// Where the cycle's items are in a rotated piece of it.
+proof fn piece_item<T: Exact>(cycle: [T], size: Int, start: Int, index: Int) {
   require 0 <= start < size <= cycle.size, cycles.has_period(cycle, size), index >= 0
   claim identical(
     cycle[index % cycle.size],
     rotated(cycle[..size], start)[(index + size - start) % size],
   )
 
-  cycles.run_repeats(cycle, size, index)
+  cycles.piece_repeats(cycle, size, index)
 }
 
-// A period of the rotated run would be one of the whole cycle, which has none that's shorter.
-proof fn run_is_shortest<T: Exact>(cycle: [T], size: Int, start: Int) {
+// A period of the rotated piece would be one of the whole cycle, which has none that's shorter.
+proof fn piece_is_shortest<T: Exact>(cycle: [T], size: Int, start: Int) {
   require cycle.size > 0, size == cycles.least_period(cycle), 0 <= start < size
 
-  spec run = rotated(cycle[..size], start)
-  claim cycles.least_period(run) == size
+  spec piece = rotated(cycle[..size], start)
+  claim cycles.least_period(piece) == size
 
-  spec period = cycles.least_period(run)
+  spec period = cycles.least_period(piece)
   prove every index in 0..cycle.size {
     identical(cycle[(index + period) % cycle.size], cycle[index])
   } by {
     spec place = index + size - start
-    run_item(cycle, size, start, index)
-    run_item(cycle, size, start, index + period)
-    cycles.period_multiplies(run, period, 1, place)
+    piece_item(cycle, size, start, index)
+    piece_item(cycle, size, start, index + period)
+    cycles.period_multiplies(piece, period, 1, place)
     prove index % cycle.size == index
   }
 }
 
-proof fn run_has_same_item<T: Exact>(lead_in: [T], cycle: [T], size: Int, position: Int) {
+proof fn piece_has_same_item<T: Exact>(lead_in: [T], cycle: [T], size: Int, position: Int) {
   require cycle.size > 0, size == cycles.least_period(cycle), position >= 0
   claim identical(item_of(lead_in, cycle[..size], position), item_of(lead_in, cycle, position))
 
-  if position >= lead_in.size { cycles.run_repeats(cycle, size, position - lead_in.size) }
+  if position >= lead_in.size { cycles.piece_repeats(cycle, size, position - lead_in.size) }
 }
 
 // From kept on, the lead-in reads as the cycle does from start, and ends where the cycle ends.
