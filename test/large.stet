@@ -1,10 +1,6 @@
 // Runs each operation on millions of items, where one that took quadratic time would never finish.
 import endless { Position, Sequence, Window, headcount }
-
-// Returns a sequence that's true at every multiple of period.
-fn pulse(period: Int) -> Sequence<Bool> {
-  Sequence.new([], List.filled_by(period, index => index == 0))
-}
+import ./samples { most, pulse, rota }
 
 fn check<E>(name: Str, passes: fn() -> Bool fails E) fails E {
   start = Clock.monotonic()
@@ -18,7 +14,6 @@ fn main() {
   size = a * b
   both = pulse(a).zip_with(pulse(b), size, (x, y) => x and y)
   other = pulse(size + 1)
-  most = Int.max_value()
 
   // This size has 448 divisors, and the cycle repeats by each of them until its last item.
   nearly = List.filled_by(8_648_640, index => index == 8_648_639)
@@ -56,7 +51,7 @@ fn check_headcounts() {
     on_duty.cycle.size == a * b and on_duty.cycle.sum() == a + 2 * b
   })
 
-  pattern = Sequence<Bool>.new([], List.filled_by(28, day => day < 20))
+  pattern = rota(20, 28)
   team = List.filled_by(28, days => pattern.drop(days))
   check("a team of 28,000", () => headcount(team.repeat(1000), 28) == Sequence.constant(20_000))
   check("a team of a million", () => {
@@ -68,7 +63,6 @@ fn check_amounts_and_runs() {
   // The cycle is a single 0, and then ones.
   size = 10_000_000
   numbers = pulse(size).map(flag => Int(not flag))
-  most = Int.max_value()
 
   ones = numbers.matches(number => number == 1)
   check("longest_run", () => ones.longest_run() == :finite(1, size - 1))

@@ -2,13 +2,10 @@
 import endless { CycleTooLong, Sequence, headcount }
 import random { Rng }
 import tasks { Limits, StopReport }
+import ./samples { rota }
 
 // Each of these takes well under a second. The rest is room for a slow machine.
 const time_limit = 4s
-
-fn rota(days_on: Int, size: Int) -> Sequence<Bool> {
-  Sequence.new([], List.filled_by(size, day => day < days_on))
-}
 
 // Returns the team's headcount, and panics if it needs more than this much of the processor.
 fn headcount_within(

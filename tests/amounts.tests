@@ -1,7 +1,7 @@
 import endless { Amounts, Search, Sequence, TooFar, TotalTooLarge, Window }
 import ./model { Amount, Description, Extreme, described, shortest, starts, sum_of }
+import /test/samples { most }
 
-const most = Int.max_value()
 const least = Int.min_value()
 
 fn amounts(lead_in: List<Int>, cycle: List<Int>) -> Amounts {

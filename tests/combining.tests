@@ -1,10 +1,6 @@
 import endless { CycleTooLong, Sequence }
 import ./model { Description, Item, described, horizon, shortest }
-
-// Returns a sequence that's true at every multiple of period.
-fn pulse(period: Int) -> Sequence<Bool> {
-  Sequence.new([], List.filled_by(period, index => index == 0))
-}
+import /test/samples { pulse }
 
 test "zipping pairs the items at each position" {
   numbers = Sequence<Int>.new([9], [1, 2])

@@ -1,5 +1,6 @@
 import endless { Search, Sequence }
 import ./model { small_descriptions }
+import /test/samples { pulse }
 
 test "sequences that were described differently may never differ" {
   a = Sequence<Int>.new([1], [2, 1])
@@ -13,8 +14,7 @@ test "the first difference can be beyond both cycles" {
 }
 
 test "long cycles are compared without their working cycle" {
-  a = Sequence.new([], List.filled_by(100_003, index => index == 0))
-  b = Sequence.new([], List.filled_by(100_019, index => index == 0))
+  (a, b) = (pulse(100_003), pulse(100_019))
   expect a.first_difference(b) == :at(100_003)
   expect a.first_difference(a) == :never
 }

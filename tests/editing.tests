@@ -1,5 +1,6 @@
 import endless { LeadInTooLong, Position, Sequence }
 import ./model { Description, Item, described, shortest, small_descriptions }
+import /test/samples { most }
 
 const far = 1_000_000_000_000_000
 
@@ -43,14 +44,13 @@ test "a delay is measured before it's reduced" {
 
 test "a refusal gives the size of a lead-in that's too large for an Int" {
   numbers = Sequence<Int>.new([9], [1, 2])
-  expect numbers.delay(Int.max_value(), 0, max_lead_in: Int.max_value()) fails refusal
+  expect numbers.delay(most, 0, max_lead_in: most) fails refusal
     and "{refusal}"
       == "the lead-in would need 9223372036854775808 items, but max_lead_in is 9223372036854775807"
 }
 
 test "a huge lead-in is refused before it's built" {
   numbers = Sequence<Int>.new([9], [1, 2])
-  most = Int.max_value()
   expect numbers.delay(far, 0, max_lead_in: 99) fails LeadInTooLong { .. }
   expect numbers.override(far, 0, max_lead_in: 99) fails LeadInTooLong { .. }
   expect numbers.delay(most, 0, max_lead_in: most) fails LeadInTooLong { .. }

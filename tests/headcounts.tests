@@ -1,14 +1,6 @@
 import endless { CycleTooLong, Sequence, Window, headcount }
 import ./model { Description, described, horizon, shortest, small_descriptions }
-
-fn flags(lead_in: List<Int>, cycle: List<Int>) -> Sequence<Bool> {
-  Sequence.new(lead_in, cycle).map(item => item == 1)
-}
-
-// Returns a sequence that's true at every multiple of period.
-fn pulse(period: Int) -> Sequence<Bool> {
-  Sequence.new([], List.filled_by(period, index => index == 0))
-}
+import /test/samples { flags, most, pulse, rota }
 
 fn ann() -> Sequence<Bool> { flags([], [1, 1, 0]) }
 fn bo() -> Sequence<Bool> { flags([], [1, 0]) }
@@ -59,7 +51,7 @@ test "a team's working cycle may be as long as the limit, and no longer" {
 }
 
 test "people who share a cycle's size don't lengthen the working cycle" {
-  pattern = Sequence<Bool>.new([], List.filled_by(28, day => day < 20))
+  pattern = rota(20, 28)
   team = List.filled_by(28, days => pattern.drop(days))
   expect headcount(team, 28) == Sequence.constant(20)
   expect headcount(team.repeat(1000), 28) == Sequence.constant(20_000)
@@ -81,8 +73,7 @@ test "the limit is on the whole team's working cycle, even where two people canc
 
 test "the whole team is measured first, even when it's listed crew by crew" {
   team = [7, 8, 9].flat_map(size => {
-    rota = Sequence<Bool>.new([], List.filled_by(size, day => day >= 3))
-    List.filled_by(size, days => rota.drop(days))
+    List.filled_by(size, days => rota(size - 3, size).drop(days))
   })
 
   expect headcount(team, 100) fails CycleTooLong { needed: 504, limit: 100 }
@@ -106,7 +97,6 @@ test "two people are refused just as their zip is" {
 }
 
 test "a working cycle that's too large for an Int, or even an i128, is refused" {
-  most = Int.max_value()
   team = List.filled_by(89, index => pulse(index + 1))
 
   // This is the least common multiple of 1 to 88. The next one is 89 times as much.

@@ -1,38 +1,33 @@
-import endless { Matches, Position, Search, Sequence, TooFar }
+import endless { Position, Search, TooFar }
 import ./model { Description, Item, small_descriptions }
-
-fn true_flags(lead_in: List<Bool>, cycle: List<Bool>) -> Matches {
-  Sequence.new(lead_in, cycle).matches(flag => flag)
-}
+import /test/samples { most, ones }
 
 test "a count includes the start of its range, but not the end" {
-  matches = true_flags([true], [false, false, true])
+  matches = ones([1], [0, 0, 1])
   expect matches.count(0, 9) == 3
   expect matches.count(1, 10) == 3
   expect matches.count(3, 3) == 0
 }
 
 test "a count is exact over the largest range" {
-  most = Int.max_value()
-  expect true_flags([], [true]).count(0, most) == most
-  expect true_flags([], [true, false, false]).count(0, most) == 3_074_457_345_618_258_603
-  expect true_flags([true], [false]).count(0, most) == 1
+  expect ones([], [1]).count(0, most) == most
+  expect ones([], [1, 0, 0]).count(0, most) == 3_074_457_345_618_258_603
+  expect ones([1], [0]).count(0, most) == 1
 }
 
 test "a search says never once the matches have run out" {
-  matches = true_flags([false, true, true], [false])
+  matches = ones([0, 1, 1], [0])
   expect matches.nth(0) == :at(1)
   expect matches.nth(1) == :at(2)
   expect matches.nth(2) == :never
   expect matches.nth(0, from: 3) == :never
-  expect matches.nth(Int.max_value(), from: Int.max_value()) == :never
+  expect matches.nth(most, from: most) == :never
 }
 
 test "a match beyond the largest position isn't mistaken for never" {
-  most = Int.max_value()
-  expect true_flags([], [true]).nth(most) == :at(most)
-  expect true_flags([false], [true]).nth(most) fails TooFar {}
-  expect true_flags([], [true]).nth(most, from: most) fails TooFar {}
+  expect ones([], [1]).nth(most) == :at(most)
+  expect ones([0], [1]).nth(most) fails TooFar {}
+  expect ones([], [1]).nth(most, from: most) fails TooFar {}
   expect "{TooFar {}}" == "the answer is beyond the largest position that an Int can hold"
 }
 
@@ -51,7 +46,7 @@ fn nth_by_walking(flags: [Bool], n: Int, from: Int) -> Search {
 test "every small count and search agrees with the model" {
   for given in small_descriptions(3, 4) {
     flags = given.written_out(80)
-    matches = true_flags(given.lead_in, given.cycle)
+    matches = given.sequence().matches(flag => flag)
     for from in 0..=12 {
       for n in 0..=12 {
         expect matches.count(from, from + n) == flags[from..from + n].count(flag => flag)

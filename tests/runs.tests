@@ -1,11 +1,6 @@
 import endless { Matches, Run, Search, Sequence, TooFar }
 import ./model { Description, Item, small_descriptions, starts }
-
-const most = Int.max_value()
-
-fn ones(lead_in: List<Int>, cycle: List<Int>) -> Matches {
-  Sequence.new(lead_in, cycle).matches(item => item == 1)
-}
+import /test/samples { most, ones }
 
 test "a run that's under way counts from the start" {
   ann = Sequence<Int>.new([8, 8, 8], [12, 12, 12, 12, 0, 0, 0, 0])

@@ -1,5 +1,6 @@
 // Several calls share the failure TooFar, so its message has to suit all of them.
 import endless { Sequence }
+import /test/samples { most }
 
 // Returns the message of the call's failure.
 fn message<R, E: Shown>(call: fn() -> R fails E) -> Text {
@@ -10,7 +11,6 @@ fn message<R, E: Shown>(call: fn() -> R fails E) -> Text {
 test "a far target, window, run or match is called an answer" {
   numbers = Sequence<Int>.new([], [1, 0, 0])
   (amounts, ones) = (numbers.amounts(item => item), numbers.matches(item => item == 1))
-  most = Int.max_value()
   expected = "the answer is beyond the largest position that an Int can hold"
 
   expect message(() => amounts.first_reaching(most)) == expected
