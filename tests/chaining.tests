@@ -1,14 +1,15 @@
 // Each operation is also tried on what the others have made.
 import endless { Sequence }
-import ./model { Description, Item, described, shortest }
+import ./model { Description, Item, described, selected_by_hand, shortest }
 
-type Small = Int where 0 <= it <= 7
+// This is less than the model's Small, so that a sample leaves enough of the unrolled items.
+type Tiny = Int where 0 <= it <= 7
 
 type Operation =
-  | drop(Small)
-  | delay(Small, Item)
-  | override(Small, Item)
-  | sample(Small)
+  | drop(Tiny)
+  | delay(Tiny, Item)
+  | override(Tiny, Item)
+  | sample(Tiny)
   | add(Description<Item>)
   | select(Description<Bool>)
 
@@ -47,11 +48,7 @@ test "a chain of operations agrees with the model" (given: Description<Item>, ch
       :select(flags) => {
         :endless(selected) = sequence.select(flags.sequence(), 1_000_000) else continue
         sequence = selected
-        wanted = flags.written_out(items.size)
-        items = List
-          .filled_by(items.size, index => (wanted[index], items[index]))
-          .filter(pair => pair.0)
-          .map(pair => pair.1)
+        items = selected_by_hand(items, flags)
       }
     }
 

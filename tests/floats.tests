@@ -1,7 +1,7 @@
 // A float's == takes 0.0 and -0.0 for the same, and says that a NaN isn't itself. The proofs don't
 // cover such items, so these tests are all that does.
 import endless { Sequence }
-import ./model { Description, Item }
+import ./model { Description, Item, Small }
 
 const nan = 0.0 / 0.0
 
@@ -50,8 +50,6 @@ fn floats(given: Description<Item>) -> Sequence<F64> {
 fn whole(sequence: Sequence<F64>) -> Sequence<Item> {
   sequence.map(level => Item(if level.is_nan() { 0 } else if level == 0.0 { 1 } else { 2 }))
 }
-
-type Small = Int where 0 <= it <= 14
 
 test "a sequence that holds NaNs still has the right items" (
   given: Description<Item>,

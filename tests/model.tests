@@ -8,6 +8,9 @@ pub type Item = Int where 0 <= it <= 2
 // A cycle of these may gain, lose or break even, and its windows often tie.
 pub type Amount = Int where -3 <= it <= 3
 
+// A count or a position that can reach past any Description's lead-in and first turn.
+pub type Small = Int where 0 <= it <= 14
+
 // Sums of these leave an Int's range, and often come back into it.
 pub table Extreme | amount: Int {
   least           | Int.min_value()
@@ -47,6 +50,16 @@ pub fn starts() -> List<Int> {
 // Returns a position in the written-out list from which the items are the same as from this one.
 pub fn Description.nearby(self, position: Int) -> Int {
   if position < 20 { position } else { 20 + (position - 20) % @cycle.size }
+}
+
+// Returns the items at the positions where the flags are true.
+pub fn selected_by_hand<T: Copy + Owned>(items: [T], flags: Description<Bool>) -> List<T> {
+  var selected = List<T>()
+  for position, is_wanted in flags.written_out(items.size) {
+    if is_wanted { selected.push(items[position]) }
+  }
+
+  selected
 }
 
 pub fn sum_of(amounts: [Int]) -> i128 { amounts.sum(amount => i128(amount)) }

@@ -1,9 +1,7 @@
 // Every operation is compared with the model for items that own memory, which have to be copied,
 // moved and freed, and compared by their contents.
 import endless { Position, Search, Sequence }
-import ./model { Description, Item, described, horizon, shortest }
-
-type Small = Int where 0 <= it <= 14
+import ./model { Description, Item, Small, described, horizon, selected_by_hand, shortest }
 
 // The arguments for one call of each operation. Each Item stands for one of three real items.
 data Trial {
@@ -54,12 +52,7 @@ fn expect_combinations<T: Equal + Copy + Owned>(
   expect described(sequence.zip_with(second.sequence(), 30, (_, other) => copy other))
     == shortest(others)
 
-  wanted = flags.written_out()
-  var selected = List<T>()
-  for position, item in items {
-    if wanted[position] { selected.push(item) }
-  }
-
+  selected = selected_by_hand(items, flags)
   match sequence.select(flags.sequence(), 30) {
     :endless(result) => expect described(result) == shortest(selected)
     :finite(result) => expect result == selected

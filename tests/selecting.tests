@@ -1,5 +1,5 @@
 import endless { CycleTooLong, Sequence }
-import ./model { Description, Item, described, shortest, small_descriptions }
+import ./model { Description, Item, described, selected_by_hand, shortest, small_descriptions }
 
 test "flags select the items at their true positions" {
   numbers = Sequence<Int>.new([9], [1, 2, 3])
@@ -21,12 +21,7 @@ test "flags that stop being true select a finite list, under any limit" {
 }
 
 fn expect_as_in_model(given: Description<Item>, flags: Description<Bool>) {
-  var selected = List<Item>()
-  wanted = flags.written_out()
-  for position, item in given.written_out() {
-    if wanted[position] { selected.push(item) }
-  }
-
+  selected = selected_by_hand(given.written_out(), flags)
   match given.sequence().select(flags.sequence(), max_cycle: 30) {
     :endless(sequence) => expect described(sequence) == shortest(selected)
     :finite(items) => expect items == selected
