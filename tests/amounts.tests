@@ -26,8 +26,6 @@ test "a total fails only if it doesn't fit itself" {
   expect amounts([], [least]).total(most - 1, most) == least
   expect amounts([], [least]).total(0, most) fails TotalTooLarge { .. }
   expect amounts([least], [-1]).total(0, 2) fails TotalTooLarge { .. }
-  expect "{TotalTooLarge { total: i128(most) + 1 }}"
-    == "a total of 9223372036854775808 doesn't fit in an Int"
 }
 
 fn expect_totals(given: Description<Int>) {

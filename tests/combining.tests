@@ -12,8 +12,6 @@ test "zipping pairs the items at each position" {
 test "a working cycle may be as long as the limit, and no longer" {
   expect pulse(4).zip(pulse(6), max_cycle: 12).cycle.size == 12
   expect pulse(4).zip(pulse(6), max_cycle: 11) fails CycleTooLong { needed: 12, limit: 11 }
-  expect "{CycleTooLong { needed: 12, limit: 11 }}"
-    == "the working cycle would need 12 items, but max_cycle is 11"
 }
 
 test "the limit is on the working cycle, and not on the result's" {

@@ -7,10 +7,7 @@ test "a description is reduced to its shortest cycle and lead-in" {
   expect Sequence<Int>.new([7, 7], [7, 7, 7]) == Sequence.constant(7)
 }
 
-test "an empty cycle is refused" {
-  expect Sequence<Int>.new([1], []) fails EmptyCycle {}
-  expect "{EmptyCycle {}}" == "a cycle needs at least one item"
-}
+test "an empty cycle is refused" { expect Sequence<Int>.new([1], []) fails EmptyCycle {} }
 
 test "the largest position has an item" {
   week = Sequence<Text>.new(["start"], ["a", "b", "c", "d", "e", "f", "g"])

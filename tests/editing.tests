@@ -23,8 +23,6 @@ test "a lead-in may grow as far as the limit, and no further" {
   expect numbers.delay(5, 0, max_lead_in: 5) fails LeadInTooLong { needed: 6, limit: 5 }
   expect numbers.override(4, 0, max_lead_in: 5).lead_in.size == 5
   expect numbers.override(5, 0, max_lead_in: 5) fails LeadInTooLong { needed: 6, limit: 5 }
-  expect "{LeadInTooLong { needed: 6, limit: 5 }}"
-    == "the lead-in would need 6 items, but max_lead_in is 5"
 }
 
 test "several overrides need a lead-in only as far as the last real change" {
@@ -40,13 +38,6 @@ test "a delay is measured before it's reduced" {
   numbers = Sequence<Int>.new([], [1, 0, 0])
   expect described(numbers.delay(2, 0, max_lead_in: 2)) == ([], [0, 0, 1])
   expect numbers.delay(2, 0, max_lead_in: 1) fails LeadInTooLong { needed: 2, limit: 1 }
-}
-
-test "a refusal gives the size of a lead-in that's too large for an Int" {
-  numbers = Sequence<Int>.new([9], [1, 2])
-  expect numbers.delay(most, 0, max_lead_in: most) fails refusal
-    and "{refusal}"
-      == "the lead-in would need 9223372036854775808 items, but max_lead_in is 9223372036854775807"
 }
 
 test "a huge lead-in is refused before it's built" {

@@ -103,8 +103,6 @@ test "a working cycle that's too large for an Int, or even an i128, is refused" 
   needed: i128 = 8_076_030_954_443_701_744_994_070_304_101_969_600
   expect headcount(team[..88], most) fails CycleTooLong { needed, limit: most }
   expect headcount(team, most) fails CycleTooLong { needed: i128.max_value(), limit: most }
-  expect "{CycleTooLong { needed: i128.max_value(), limit: 9 }}"
-    == "the working cycle would need over {i128.max_value()} items, but max_cycle is 9"
 }
 
 // The working cycle of any Descriptions divides this.

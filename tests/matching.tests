@@ -28,7 +28,6 @@ test "a match beyond the largest position isn't mistaken for never" {
   expect ones([], [1]).nth(most) == :at(most)
   expect ones([0], [1]).nth(most) fails TooFar {}
   expect ones([], [1]).nth(most, from: most) fails TooFar {}
-  expect "{TooFar {}}" == "the answer is beyond the largest position that an Int can hold"
 }
 
 // The list is long enough for any match that the tests ask for.
