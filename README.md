@@ -137,4 +137,4 @@ Floats, Maps, Sets and types with their own `equals` can be `==` without being i
 
 **Checked at run time:** a call panics if it's given a negative position, count or limit, a step, width or length below 1, or a range that ends before it starts. The tests try each of these.
 
-**How it's tested.** The tests compare the operations with a model that writes sequences out as long lists: alone for numbers, text, lists, maps and sequences of sequences, and in chains for numbers. Totals, windows, targets and runs are compared for numbers, and runs for flags too. Headcounts are compared with the model and with a loop of zips, and test/lopsided.stet times them on large teams that have a few long descriptions. test/adding.sh checks that `stet add` warns of no unproved guard or loop. test/releasing.sh releases a program whose items have their own `equals`, and slow/releasing_more.sh does that for floats, Sets, Maps and lists.
+**How it's tested.** The tests compare the operations with a model that writes sequences out as long lists: alone for numbers, text, lists, maps and sequences of sequences, and in chains for numbers. Totals, windows, targets and runs are compared for numbers, and runs for flags too. Headcounts are compared with the model and with a loop of zips, and test/large_teams.stet times them on large teams that have a few long descriptions. test/adding.sh checks that `stet add` warns of no unproved guard or loop. test/releasing.sh releases a program whose items have their own `equals`, and slow/releasing_more.sh does that for floats, Sets, Maps and lists.

@@ -1,12 +1,8 @@
 // Runs each operation on millions of items, where one that took quadratic time would never finish.
-import endless { Position, Sequence, Window, headcount }
-import ./samples { most, pulse, rota }
-
-fn check<E>(name: Str, passes: fn() -> Bool fails E) fails E {
-  start = Clock.monotonic()
-  if not passes() { panic("{name} gave a wrong answer") }
-  Console.print("{name}: {(Clock.monotonic() - start).ms()} ms")
-}
+// Headcounts are in large_teams.stet.
+import endless { Position, Sequence, Window }
+import ./samples { most, pulse }
+import ./timing { check }
 
 fn main() {
   // These are primes, so the working cycle is their product.
@@ -38,25 +34,9 @@ fn main() {
     List.filled_by(1_000_000, index => index * 1_000_000_007).all(n => {
       matches.nth(n) is :at(position) and matches.count(0, position) == n and not both.at(position)
     })
-  })
+  }, time: 60s)
 
-  check_headcounts()
   check_amounts_and_runs()
-}
-
-fn check_headcounts() {
-  (a, b) = (3163, 3167)
-  check("headcount", () => {
-    on_duty = headcount([pulse(a), pulse(b), pulse(a).drop(1)], a * b)
-    on_duty.cycle.size == a * b and on_duty.cycle.sum() == a + 2 * b
-  })
-
-  pattern = rota(20, 28)
-  team = List.filled_by(28, days => pattern.drop(days))
-  check("a team of 28,000", () => headcount(team.repeat(1000), 28) == Sequence.constant(20_000))
-  check("a team of a million", () => {
-    headcount(team.repeat(36_000), 28) == Sequence.constant(720_000)
-  })
 }
 
 fn check_amounts_and_runs() {

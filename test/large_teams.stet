@@ -1,43 +1,36 @@
-// Takes the headcounts of large teams in which one person's description is very long.
+// Times headcounts: of large teams, of long cycles, and of large teams in which a few people's
+// descriptions are very long.
 import endless { CycleTooLong, Sequence, headcount }
 import random { Rng }
-import tasks { Limits, StopReport }
-import ./samples { rota }
+import ./samples { pulse, rota }
+import ./timing { check, timed }
 
-// Each of these takes well under a second. The rest is room for a slow machine.
-const time_limit = 4s
+fn check_even_teams() {
+  (a, b) = (3163, 3167)
+  check("a long working cycle", () => {
+    on_duty = headcount([pulse(a), pulse(b), pulse(a).drop(1)], a * b)
+    on_duty.cycle.size == a * b and on_duty.cycle.sum() == a + 2 * b
+  })
 
-// Returns the team's headcount, and panics if it needs more than this much of the processor.
-fn headcount_within(
-  time: Duration,
-  name: Str,
-  team: [Sequence<Bool>],
-  limit: Size,
-) -> Sequence<Int> {
-  start = Clock.monotonic()
-  counts = tasks.isolated(
-    Limits { cpu: :total(time) },
-    f: () => headcount(team, limit),
-  ) catch StopReport(_) {
-    panic("{name} took over {time}")
-  }
-
-  Console.print("{name}: {(Clock.monotonic() - start).ms()} ms of {time.ms()}")
-  counts
+  pattern = rota(20, 28)
+  team = List.filled_by(28, days => pattern.drop(days))
+  check("a team of 28,000", () => headcount(team.repeat(1000), 28) == Sequence.constant(20_000))
+  check("a team of a million", () => {
+    headcount(team.repeat(36_000), 28) == Sequence.constant(720_000)
+  })
 }
 
 // Checks the headcount with the long one listed last, first and in the middle.
-fn check(
+fn check_in_each_place(
   name: Str,
   others: List<Sequence<Bool>>,
   long: Sequence<Bool>,
   limit: Size,
-  is_right: fn(Sequence<Int>) -> Bool,
+  is_right: concurrent fn(Sequence<Int>) -> Bool,
 ) {
   for place in [others.size, 0, others.size / 2] {
     team = others[..place] + [copy long] + others[place..]
-    counts = headcount_within(time_limit, "{name}, listed at {place}", team, limit)
-    if not is_right(counts) { panic("{name} gave a wrong answer") }
+    check("{name}, listed at {place}", () => is_right(headcount(team, limit)))
   }
 }
 
@@ -45,7 +38,7 @@ fn check_far_override() {
   lamp = rota(20, 60)
   year = 31_536_000
   lamps = List.filled_by(3000, seconds => lamp.drop(seconds))
-  check("a far override", lamps, lamp.override(year, false, year + 1), 60, lit => {
+  check_in_each_place("a far override", lamps, lamp.override(year, false, year + 1), 60, lit => {
     [0, 20, year, year + 60].map(second => lit.at(second)) == [1001, 1000, 1000, 1001]
       and lit.lead_in.size == year + 1
       and lit.cycle == List.filled(19, 1001) + List.filled(40, 1000) + [1001]
@@ -54,9 +47,9 @@ fn check_far_override() {
 
 fn check_long_cycle() {
   size = 10_000_004
-  (pattern, long) = (rota(20, 28), rota(1, size))
+  (pattern, long) = (rota(20, 28), pulse(size))
   others = List.filled_by(5040, days => pattern.drop(days))
-  check("a long cycle", others, long, size, on_duty => {
+  check_in_each_place("a long cycle", others, long, size, on_duty => {
     on_duty.lead_in.is_empty() and on_duty.cycle == [3601] + List.filled(size - 1, 3600)
   })
 
@@ -75,7 +68,7 @@ fn check_many_lead_ins() {
   })
 
   long = Sequence.constant(false).override(far, true, far + 1)
-  check("many lead-ins", others, long, 6, on_duty => {
+  check_in_each_place("many lead-ins", others, long, 6, on_duty => {
     on_duty.items(0, 6) == [1999, 1000, 999, 1000, 1999, 0]
       and on_duty.items(1998, 2004) == [1999, 1000, 1000, 1000, 2000, 0]
       and on_duty.at(far) == 2001
@@ -121,7 +114,7 @@ fn check_drawn_team(seed: u64) {
   apart = time_to_count(crowd, period) + time_to_count(long_ones, period)
   var team = crowd + long_ones
   rng.shuffle(edit team)
-  counts = headcount_within(apart * 4 + 100ms, "drawn team {seed}", team, period)
+  counts = timed("drawn team {seed}", apart * 4 + 100ms, () => headcount(team, period))
 
   for _ in 0..1000 {
     position = rng.below([1000, 10_000_000, Int.max_value()][rng.below(3)])
@@ -133,6 +126,7 @@ fn check_drawn_team(seed: u64) {
 
 fn main() {
   for seed in 0..18 { check_drawn_team(u64(seed)) }
+  check_even_teams()
   check_far_override()
   check_long_cycle()
   check_many_lead_ins()
