@@ -34,7 +34,7 @@ pub fn Sequence.amounts<T, E>(self, amount_of: pure fn(T) -> Int fails E) -> Amo
     }
   }
 
-  // `stet prove` calls this empty where amount_of can't fail. proved.stet has one that can.
+  // `stet prove` calls this empty if amount_of can't fail. proofs/instances has one that can.
   claim if fails {
     any position: Position { amount_of(@item(position)) fails }
   }

@@ -44,7 +44,7 @@ pub fn Sequence.zip_with<T, U: Equal + Copy + Owned, V: Equal + Copy + Owned, E>
     }
   }
 
-  // `stet prove` calls this empty where combine can't fail. proved.stet has one that can.
+  // `stet prove` calls this empty if combine can't fail. proofs/instances has one that can.
   claim if fails and not fails CycleTooLong(_) {
     any far: AnyPosition {
       far.position >= 0 and combine(@item(far.position), other.item(far.position)) fails

@@ -131,7 +131,7 @@ pub fn Sequence.map<T, U: Equal + Copy + Owned, E>(
     every position: Position { identical(result.item(position), convert(@item(position))) }
   }
 
-  // `stet prove` calls this empty where convert can't fail. proved.stet has one that can.
+  // `stet prove` calls this empty if convert can't fail. proofs/instances has one that can.
   claim if fails {
     any position: Position { convert(@item(position)) fails }
   }

@@ -29,7 +29,7 @@ pub fn Sequence.matches<T, E>(self, is_match: pure fn(T) -> Bool fails E) -> Mat
     }
   }
 
-  // `stet prove` calls this empty where is_match can't fail. proved.stet has one that can.
+  // `stet prove` calls this empty if is_match can't fail. proofs/instances has one that can.
   claim if fails {
     any position: Position { is_match(@item(position)) fails }
   }

@@ -1,14 +1,25 @@
-// This file is only here for its proofs. Generic code is proved for the types and closures that
-// it's given, so these functions give it some.
+// The theorems behind those of README.md's promises that no single call's claims can state. Keep
+// them for as long as it makes those promises. Nothing here or in the parts is ever run.
+
+part proofs/instances, proofs/worked_checks
+
 import ./endless { AnyPosition, Count, Length, Position, Search, Selection, Sequence, Step }
 
-pub data Description { lead_in: List<Int>, cycle: List<Int> }
-
+// Two sequences are == exactly when their items are the same.
 pub proof fn equal_means_same_items(a: Sequence<Int>, b: Sequence<Int>) {
   claim (a == b) == every position: Position { a.item(position) == b.item(position) }
 
   if every position: Position { a.item(position) == b.item(position) } { endless.is_unique(a, b) }
 }
+
+// The same holds for items that own memory.
+pub proof fn equal_means_same_lists(a: Sequence<List<Text>>, b: Sequence<List<Text>>) {
+  claim (a == b) == every position: Position { a.item(position) == b.item(position) }
+
+  if every position: Position { a.item(position) == b.item(position) } { endless.is_unique(a, b) }
+}
+
+pub data Description { lead_in: List<Int>, cycle: List<Int> }
 
 // Wherever a sequence came from, no other way of writing its items is shorter in either part.
 pub proof fn none_is_shorter(sequence: Sequence<Int>, other: Description) {
@@ -18,37 +29,11 @@ pub proof fn none_is_shorter(sequence: Sequence<Int>, other: Description) {
   endless.is_shortest(sequence, other.lead_in, other.cycle)
 }
 
-pub fn describe(given: Description) -> Sequence<Int> { Sequence.new(given.lead_in, given.cycle) }
-
+// A search for a difference says never exactly when the sequences are ==.
 pub fn compare(a: Sequence<Int>, b: Sequence<Int>) -> Search {
   claim (result == :never) == (a == b) by { equal_means_same_items(a, b) }
 
   a.first_difference(b)
-}
-
-pub fn reshape(sequence: Sequence<Int>, count: Count, step: Step) -> Sequence<Bool> {
-  sequence.drop(count).sample(step).map(item => item > 0)
-}
-
-pub fn delay_and_override(
-  sequence: Sequence<Int>,
-  count: Count,
-  item: Int,
-  limit: Count,
-) -> Sequence<Int> {
-  sequence.delay(count, item, limit).override(count, item, limit)
-}
-
-pub fn pair_up(a: Sequence<Int>, b: Sequence<Bool>, limit: Count) -> Sequence<(Int, Bool)> {
-  a.zip(b, limit)
-}
-
-pub fn larger(a: Sequence<Int>, b: Sequence<Int>, limit: Count) -> Sequence<Int> {
-  a.zip_with(b, limit, (x, y) => max(x, y))
-}
-
-pub fn select(items: Sequence<Int>, flags: Sequence<Bool>, limit: Count) -> Selection<Int> {
-  items.select(flags, limit)
 }
 
 // Counting through Matches gives the same number as looking at each position would.
@@ -100,12 +85,6 @@ fn find_item<T: Equal + Copy + Owned>(
   sequence.matches(item => item == wanted).nth(n, from)
 }
 
-// Has count_items and find_item proved for Int.
-pub fn search(sequence: Sequence<Int>, wanted: Int, to: Position, n: Count) -> Search {
-  _ = count_items(sequence, wanted, 0, to)
-  find_item(sequence, wanted, n, to)
-}
-
 // The hours at the positions in from..to, added up one by one.
 spec fn hours_between(hours: Sequence<Int>, from: Int, to: Int) -> Int {
   require from >= 0
@@ -122,28 +101,6 @@ pub fn add_up(hours: Sequence<Int>, from: Position, to: Position) -> Int {
   hours.amounts(item => item).total(from, to)
 }
 
-// A rota that passes this check never goes over the cap, however far along.
-pub fn is_within_cap(hours: Sequence<Int>, width: Length, cap: Int) -> Bool {
-  claim if succeeds {
-    result == every far: AnyPosition {
-      far.position < 0 or hours_between(hours, far.position, far.position + width) <= cap
-    }
-  }
-
-  hours.amounts(item => item).heaviest_window(width).total <= cap
-}
-
-// A rota that passes this check has a day off in every stretch of this many days.
-pub fn always_rests(hours: Sequence<Int>, days: Length) -> Bool {
-  claim if succeeds and result {
-    every far: AnyPosition {
-      far.position < 0 or any day in far.position..far.position + days { hours.item(day) <= 0 }
-    }
-  }
-
-  hours.matches(item => item > 0).first_run(days) == :never
-}
-
 // A search of the headcount never misses a day that's short of staff, or gives a false alarm.
 pub fn first_short_day(team: [Sequence<Bool>], wanted: Count, limit: Count) -> Search {
   claim if succeeds and result is :at(found) {
@@ -156,45 +113,4 @@ pub fn first_short_day(team: [Sequence<Bool>], wanted: Count, limit: Count) -> S
   }
 
   endless.headcount(team, limit).matches(count => count < wanted).nth(0)
-}
-
-pub data Negative {}
-
-fn is_even(number: Int) -> Bool {
-  if number < 0 { fail Negative {} }
-  number % 2 == 0
-}
-
-// Gives the calls a closure that can fail.
-pub fn use_failing_closures(a: Sequence<Int>, b: Sequence<Int>, limit: Count) -> Sequence<Bool> {
-  _ = a.map(item => is_even(item))
-  _ = a.matches(item => is_even(item))
-  _ = a.amounts(item => Int(is_even(item)))
-  a.zip_with(b, limit, (x, y) => is_even(min(x, y)))
-}
-
-// Gives each call some items that own memory.
-pub fn use_owned_items(
-  names: List<Text>,
-  flags: Sequence<Bool>,
-  number: Step,
-  limit: Count,
-) -> Selection<List<Text>> {
-  crews = Sequence<List<Text>>.new([names], [[], names])
-  changed = crews.drop(number).sample(number).delay(number, [], limit).override(number, [], limit)
-  _ = changed.first_difference(crews)
-  _ = changed.matches(crew => crew.is_empty())
-  _ = changed.amounts(crew => crew.size)
-  _ = count_items(changed, names, 0, number)
-  _ = find_item(changed, names, number, limit)
-  _ = changed.map(crew => Text(crew.first() else ""))
-  _ = changed.zip(crews, limit)
-  _ = changed.zip_with(flags, limit, (crew, flag) => if flag { copy crew } else { [] })
-  changed.select(flags, limit)
-}
-
-pub proof fn equal_means_same_lists(a: Sequence<List<Text>>, b: Sequence<List<Text>>) {
-  claim (a == b) == every position: Position { a.item(position) == b.item(position) }
-
-  if every position: Position { a.item(position) == b.item(position) } { endless.is_unique(a, b) }
 }
