@@ -69,9 +69,21 @@ fn main() {
 }
 END
 
-# A call that's added to the package has to be added above too.
-for call in $(sed -n 's/^pub fn [A-Za-z]*\.\([a-z_]*\).*/\1/p' "$package"/*.stet); do
-  grep -qF ".$call(" src/main.stet || { echo "use_every_call leaves out $call"; exit 1; }
+# A method or a function that's added to the package has to be added above too. This goes by name
+# alone, so it can't tell a call from a List's that has the same name, such as map.
+declared=$(
+  grep -lE '^(pub module|part of endless)$' "$package"/*.stet "$package"/*/*.stet |
+    while read -r file; do
+      sed -nE 's/^(pub|export) (inline )?fn ([A-Za-z0-9_.]+).*/\3/p' "$file"
+    done
+)
+test -n "$declared"
+for call in $declared; do
+  case $call in
+    *.*) use="\.${call#*.}[<(]" ;;
+    *) use="(^|[^A-Za-z0-9_.]|endless\.)$call[<(]" ;;
+  esac
+  grep -qE "$use" src/main.stet || { echo "use_every_call leaves out $call"; exit 1; }
 done
 
 stet release
