@@ -1,8 +1,19 @@
 # endless
 
-A Stet package for infinite sequences that repeat after an irregular start, such as shift patterns, blinking signals and firing schedules. A sequence is a lead-in and then a cycle. Both are always as short as they can be, so `==` says whether two sequences have the same items forever.
+This is a Stet package for infinite sequences that repeat after an irregular start, such as shift patterns, blinking signals and firing schedules. You give it the opening items, which are the *lead-in*, and the items that then repeat forever, which are the *cycle*. You can edit and combine such sequences, and ask questions whose answers cover all time, such as whether there's ever a day with nobody on duty.
 
-Add it to your project with `stet add PATH/TO/THIS/FOLDER local/endless`.
+A sequence's lead-in and cycle are its *description*. Both are always as short as they can be, so `==` says whether two sequences have the same items forever.
+
+## Getting started
+Make a project, and add this package to it.
+
+```sh
+stet new lamps tool empty
+cd lamps
+stet add PATH/TO/THIS/FOLDER local/endless
+```
+
+Put this program in src/main.stet, and run it with `stet run src/main.stet`. Here and in the examples below, the comment after each `Console.print` is what it prints.
 
 ```stet
 import local/endless { Sequence }
@@ -69,7 +80,7 @@ fn main() {
 }
 ```
 
-demo/main.stet is a longer program, about two nurses' shifts.
+For a longer program, about two nurses' shifts, run `stet run demo/main.stet` in this folder.
 
 ## Calls
 Positions and matches are numbered from 0, and a range leaves out its end. Each call returns a new value.
@@ -99,21 +110,51 @@ Positions and matches are numbered from 0, and a range leaves out its end. Each 
 | `Amounts.rolling_totals(width)` | The sequence of the totals of the windows that begin at each position. |
 | `Amounts.heaviest_window(width, from = 0)`, `Amounts.lightest_window(width, from = 0)` | A `Window { position, total }`: the earliest with the greatest or the least total. |
 
-**Starts and far answers.** Positions before `from` are ignored, so a run that's under way counts from there. A window or a run may be longer than the cycle, and may end beyond the largest Int. If an answer's own position is beyond it, the call fails with `TooFar`.
+### Starts, far answers and large totals
+Positions before `from` are ignored, so a run that's under way counts from there. A window or a run may be longer than the cycle, and may end beyond the largest Int. If an answer's own position is beyond it, the call fails with `TooFar`.
 
-**Large totals.** If a total that would be returned doesn't fit an Int, the call fails with `TotalTooLarge`, even if it's also too far. For `rolling_totals`, that's any of its items. A sum that's only too large along the way does no harm.
+If a total that would be returned doesn't fit an Int, the call fails with `TotalTooLarge`, even if it's also too far. For `rolling_totals`, that's any of its items. A sum that's only too large along the way does no harm.
 
-**Limits.** Zipping, selecting and headcounts go through a *working cycle*, whose size is the least common multiple of the sizes of all their sequences' cycles, or 1 for an empty team. If that's more than `max_cycle`, they fail with `CycleTooLong` before building anything. A loop of zips reduces as it goes, so in some orders, such as crew by crew, it may get by with a lower limit than `headcount` needs, since that measures the whole team first. The limit applies even to a team of one, or of none. A lead-in is stored item by item, so a delay or an override that would take it past `max_lead_in` fails with `LeadInTooLong`. Choose limits that your memory can hold.
+### Limits
+The calls that can make a much longer description take a limit, which has no default. Choose limits that your memory can hold.
 
-**Closures** may fail, and the failure reaches the caller. If `combine` can itself fail with `CycleTooLong`, as when it zips, catch that inside it. Otherwise Stet refuses a `catch` on `zip_with`, which couldn't tell the two apart.
+A lead-in is stored item by item, so a delay or an override that would take it past `max_lead_in` fails with `LeadInTooLong`.
 
-**Cost.** `at` and `total` take constant time, and `count` and `nth` take a binary search. Targets, windows and runs take a pass or two over the description, however large their arguments are. An `Amounts` holds 16 bytes for each item of the description. The calls that make a sequence take about as long as the descriptions that they read and build, or the working cycle if they have one: under half a second for ten million flags. A release proves part of the package again for each of your item types, which takes up to half a minute the first time.
+Zips, selections and headcounts go through a *working cycle*, whose size is the least common multiple of the sizes of all their sequences' cycles. If that's more than `max_cycle`, they fail with `CycleTooLong` before building anything.
 
-**A headcount's cost** doesn't depend on the team's order. It reads each person's description once, and builds the longest lead-in once. For each different size of cycle, it then makes a pass over the working cycle of just the people whose cycles are no longer than that. So one person's long lead-in or cycle doesn't slow the counting of the others, and someone whose cycle is as long as a teammate's adds only the time to read her description. A million people on a 28-day pattern take about 20 ms, and 3,000 people, one of whom has a lead-in of 31 million items, take under half a second. While it works, it holds 8 bytes for each item of the longest lead-in, of the working cycle and of one cycle of each size.
+The limit applies even to a team of one, or to an empty team, whose working cycle has one item. `headcount` measures the whole team first, while a loop of zips reduces as it goes. So in some orders, such as crew by crew, the loop may get by with a lower limit.
 
-**Items** can be of any type that has `==` and can be copied and stored. Items that are `==` count as the same, so 0.0 may stand in for -0.0, and a Set or a Map for one with the same contents in another order. So **an override by an equal item may change nothing**, even if a field that the comparison ignores differs: if a record's `equals` compares only the nurse, an override that moves her to another ward can succeed and leave her where she was. If a type has its own `equals`, that has to be transitive: with "nearly equal", a slow ramp can be reduced to a constant. A NaN isn't equal to itself, so a sequence that holds one has the right items, but may not be the shortest, and differs even from itself. **Dividing zero by zero makes a NaN**, as when pay is divided by hours on a day off. Use an optional for a missing number.
+### Closures
+A closure may fail, and its failure reaches the caller. If `combine` can itself fail with `CycleTooLong`, as when it zips, catch that inside it. Otherwise Stet refuses a `catch` on `zip_with`, which couldn't tell the two apart.
+
+### Items
+Items can be of any type that has `==` and can be copied and stored. Items that are `==` count as the same, which can surprise you in four ways.
+
+- **One item may stand in for an equal one.** You may get 0.0 in place of -0.0, or a Set or a Map that has the same contents in another order.
+- **An override by an equal item may change nothing.** Suppose that a record has a nurse and a ward, and its `equals` compares only the nurse. An override that moves her to another ward can succeed, and leave her where she was.
+- **Your own `equals` has to be transitive.** If it means "nearly equal", a slow ramp can be reduced to a constant.
+- **A NaN isn't equal to itself.** A sequence that holds one has the right items, but may not be the shortest, and differs even from itself. Dividing zero by zero makes a NaN, as when pay is divided by hours on a day off, so use an optional for a missing number.
+
+## What the calls cost
+- `at` and `total` take constant time, and `count` and `nth` take a binary search.
+- Targets, windows and runs take a pass or two over the description, however large their arguments are.
+- A call that makes a sequence takes about as long as the descriptions that it reads and builds, or its working cycle if it has one. For ten million flags, that's under half a second.
+- An `Amounts` holds 16 bytes for each item of the description.
+
+Your program's release proves part of the package again for each of your item types, which takes up to half a minute the first time.
+
+### Headcounts
+A headcount's cost doesn't depend on the team's order. One person's long lead-in or cycle doesn't slow the counting of the others, and someone whose cycle is as long as a teammate's adds only the time to read her description.
+
+- It reads each person's description once, and builds the longest lead-in once.
+- Each different size of cycle costs one more pass, over the working cycle of the people whose cycles are no longer than that.
+- While it works, it holds 8 bytes for each item of the longest lead-in, of the working cycle and of one cycle of each size.
+
+A million people on a 28-day pattern take about 20 ms. If one of 3,000 people has a lead-in of 31 million items, they take under half a second.
 
 ## What's proved
+Stet's prover has checked these promises for every input, with the item types that are listed below them.
+
 - A new sequence has the items that it was given. Dropping, delaying, sampling, overriding, mapping, zipping, selecting and rolling totals give the right item at every position that an Int can hold.
 - At each of those positions, a headcount is the number of the team's flags that are true. Searching it for too few gives the first such day, and says never only when there's none.
 - Every sequence has the shortest lead-in and the shortest cycle that give its items. Two sequences are `==` exactly when their items are the same.
@@ -125,16 +166,28 @@ Positions and matches are numbered from 0, and a range leaves out its end. Each 
 - `map`, `zip_with`, `matches` and `amounts` pass on a failure exactly when your closure fails at some position, unless the zip was refused first.
 - Every call ends, and none overflows or panics, however large its positions, counts, steps and limits are. That leaves out the mistakes under "Checked at run time", running out of memory, and what your own closure or `==` does.
 
-**Where the proofs stop.** They cover the item types and closures that this project uses. That's every call for Int and for lists of text, and some calls for Bool, pairs and a variant. Your own types and closures run the same code, but aren't covered here.
+### Where the proofs stop
+They cover the item types and closures that this project uses. That's every call for Int and for lists of text, and some calls for Bool, pairs and a variant. Your own types and closures run the same code, but aren't covered here.
 
 Floats, Maps, Sets and types with their own `equals` can be `==` without being identical, or the other way round. For such items, the answers are only tested. You can release a program that has them, even under `must not panic`, but don't expect to prove a claim of your own about which items a call gives.
 
-**Also only tested:**
+## What's only tested
 - A refused zip, headcount, selection, delay or override takes next to no memory, and a refused `zip_with` never calls `combine`.
 - A closure's failure arrives unchanged.
 - The numbers and messages in failures are right.
+- The calls give the right answers for floats, Maps, Sets and types with their own `equals`.
 - The calls cope with ten million items, and a few long descriptions don't slow the rest of a team's headcount. The times above are measurements.
 
-**Checked at run time:** a call panics if it's given a negative position, count or limit, a step, width or length below 1, or a range that ends before it starts. The tests try each of these.
+## Checked at run time
+A call panics if it's given a negative position, count or limit, a step, width or length below 1, or a range that ends before it starts. The tests try each of these.
 
-**How it's tested.** The tests compare the operations with a model that writes sequences out as long lists: alone for numbers, text, lists, maps and sequences of sequences, and in chains for numbers. Totals, windows, targets and runs are compared for numbers, and runs for flags too. Headcounts are compared with the model and with a loop of zips, and test/large_teams.stet times them on large teams that have a few long descriptions. test/adding.sh checks that `stet add` warns of no unproved guard or loop. test/releasing.sh releases a program whose items have their own `equals`, and slow/releasing_more.sh does that for floats, Sets, Maps and lists.
+## Working on the package
+Run `stet prove --thorough`, and then `stet test --thorough --scripts`. NOTES.md has the rules that a change has to keep.
+
+The tests in tests/ compare the operations with a model that writes sequences out as long lists. They try each operation alone on numbers, text, lists, maps and sequences of sequences, and in chains on numbers. They compare totals, windows and targets for numbers, and runs for numbers and flags. They compare headcounts with both the model and a loop of zips.
+
+The scripts use the package as a program would.
+- test/large.stet times the calls on millions of items, and test/large_teams.stet times headcounts.
+- test/readme.sh runs the programs on this page, and checks what they print.
+- test/adding.sh checks that `stet add` warns of no unproved guard or loop.
+- test/releasing.sh releases a program whose items have their own `equals`. slow/releasing_more.sh, which you run by hand, does that for floats, Sets, Maps and lists.
