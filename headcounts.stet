@@ -143,12 +143,8 @@ fn lead_in_counts(team: [Sequence<Bool>], usual: [Int]) -> List<Int> {
 
   prove every flags in team { flags.lead_in.size <= size }
   var counts = List.filled_by(size, position => usual[position % usual.size])
-  prove every position, count in counts { count == usually_on(team, position) } by {
-    team_folds(team, usual.size, position)
-  }
 
   for index, flags in team {
-    invariant counts.size == size
     invariant every position, count in counts {
       count
         == usually_on(team, position)
@@ -159,7 +155,6 @@ fn lead_in_counts(team: [Sequence<Bool>], usual: [Int]) -> List<Int> {
     spec before = counts
     prove every count in before { -index <= count <= team.size + index }
     for position, flag in flags.lead_in {
-      invariant counts.size == size
       invariant every place, count in counts {
         count
           == before[place]

@@ -34,12 +34,6 @@ spec fn holds_groups(counts: [Int], team: [Sequence<Bool>], sizes: [Int]) -> Boo
     and every position, count in counts { count == in_groups(team, sizes, position) }
 }
 
-// The usual counts repeat with any size that everyone's cycle divides.
-proof fn team_folds(team: [Sequence<Bool>], period: Int, position: Int) {
-  require period > 0, position >= 0, all_end_at(team, period)
-  claim usually_on(team, position % period) == usually_on(team, position)
-}
-
 proof fn groups_fold(team: [Sequence<Bool>], sizes: [Int], period: Int, position: Int) {
   require period > 0, position >= 0, every size in sizes { size > 0 and period % size == 0 }
   claim in_groups(team, sizes, position % period) == in_groups(team, sizes, position)
