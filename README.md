@@ -167,7 +167,7 @@ Stet's prover has checked these promises for every input, with the item types th
 - Every call ends, and none overflows or panics, however large its positions, counts, steps and limits are. That leaves out the mistakes under "Checked at run time", running out of memory, and what your own closure or `==` does.
 
 ### Where the proofs stop
-They cover the item types and closures that this project uses. That's every call for Int and for lists of text, and some calls for Bool, pairs and a variant. Your own types and closures run the same code, but aren't covered here.
+The proofs cover the item types and closures that this project uses. That's every call for Int and for lists of text, and some calls for Bool, pairs and a variant. Your own types and closures run the same code, but aren't covered here.
 
 Floats, Maps, Sets and types with their own `equals` can be `==` without being identical, or the other way round. For such items, the answers are only tested. You can release a program that has them, even under `must not panic`, but don't expect to prove a claim of your own about which items a call gives.
 
@@ -175,7 +175,6 @@ Floats, Maps, Sets and types with their own `equals` can be `==` without being i
 - A refused zip, headcount, selection, delay or override takes next to no memory, and a refused `zip_with` never calls `combine`.
 - A closure's failure arrives unchanged.
 - The numbers and messages in failures are right.
-- The calls give the right answers for floats, Maps, Sets and types with their own `equals`.
 - The calls cope with ten million items, and a few long descriptions don't slow the rest of a team's headcount. The times above are measurements.
 
 ## Checked at run time
